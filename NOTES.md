@@ -1,0 +1,19 @@
+# Notes
+
+## Open questions about the spec
+- **How is a molecule written?** The spec doesn't say. It's a common name or plain SMILES here.
+- **What's one move?** Pulling or adding one stick. So a double bond takes two moves to break.
+- **How many holes has a ball?** Kits differ, and the spec names none. The table in src/kit.stet
+  follows the usual school kits, with the roomier ball where they sell two.
+- **What does the parts check cover?** The balls. A rebuild may leave sticks over or need spare
+  ones, and the card says so.
+
+## Rules that must always hold
+1. If I follow a card, I end with exactly the target's bonds, and I'm never told to pull a stick
+   that isn't there.
+2. Every ball stands for one atom of the target, of its own element, and no atom is left out.
+3. No step has me put more sticks in a ball than it has holes.
+4. The new card never takes more moves than the old one.
+5. If the two sides don't use the same balls, I'm told which differ, and I get no card.
+6. A card only says that no shorter one exists if that's so.
+7. A card never claims to show how the real reaction happens.
