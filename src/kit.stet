@@ -1,0 +1,73 @@
+// The parts of a model kit, and the models that can be built from them.
+
+// The elements are in the order that a formula lists them in. `valence` is the number of sticks
+// that the atom usually has.
+pub table Element | symbol: Str | holes: Int | valence: Int {
+  carbon          | "C"         | 4          | 4
+  hydrogen        | "H"         | 1          | 1
+  bromine         | "Br"        | 1          | 1
+  calcium         | "Ca"        | 2          | 2
+  chlorine        | "Cl"        | 1          | 1
+  fluorine        | "F"         | 1          | 1
+  iodine          | "I"         | 1          | 1
+  potassium       | "K"         | 1          | 1
+  magnesium       | "Mg"        | 2          | 2
+  nitrogen        | "N"         | 4          | 3
+  sodium          | "Na"        | 1          | 1
+  oxygen          | "O"         | 2          | 2
+  phosphorus      | "P"         | 5          | 3
+  sulfur          | "S"         | 6          | 2
+}
+
+// A stick joins two balls, which are named by their positions in a model.
+pub data Stick { low: Size, high: Size } where low < high
+
+pub Stick is Ordered
+
+pub fn Stick.between(a: Size, b: Size) -> Stick {
+  require a != b
+  claim (result.low == a and result.high == b) or (result.low == b and result.high == a)
+
+  Stick { low: min(a, b), high: max(a, b) }
+}
+
+pub spec fn holes_used(sticks: [Stick], ball: Int) -> Int {
+  sticks.count(stick => stick.low == ball or stick.high == ball)
+}
+
+// One or more molecules. A double bond is the same stick twice.
+pub type Model { pub readonly balls: List<Element> = [], pub readonly sticks: List<Stick> = [] }
+  claim every stick in @sticks { stick.high < @balls.size }
+  claim every ball in 0..@balls.size { holes_used(@sticks, ball) <= @balls[ball].holes }
+
+pub data TooFewHoles { ball: Size, sticks: Int }
+
+// Fails if a ball can't hold its sticks.
+pub fn Model.of(balls: [Element], sticks: [Stick]) -> Model {
+  require sticks.all(stick => stick.high < balls.size)
+  claim succeeds == every ball in 0..balls.size { holes_used(sticks, ball) <= balls[ball].holes }
+  claim if succeeds { result.balls == balls and result.sticks == sticks }
+
+  for ball, used in sticks_per_ball(balls.size, sticks) {
+    if used > balls[ball].holes { fail TooFewHoles { ball, sticks: used } }
+  }
+
+  Model { balls, sticks }
+}
+
+pub fn sticks_per_ball(ball_count: Size, sticks: [Stick]) -> List<Int> {
+  require sticks.all(stick => stick.high < ball_count)
+  claim result.size == ball_count
+  claim every ball in 0..ball_count { result[ball] == holes_used(sticks, ball) }
+
+  var used = List.filled(ball_count, 0)
+  for at, stick in sticks {
+    invariant used.size == ball_count
+    invariant every ball in 0..ball_count { used[ball] == holes_used(sticks[..at], ball) }
+
+    used[stick.low] += 1
+    used[stick.high] += 1
+  }
+
+  used
+}

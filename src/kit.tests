@@ -1,0 +1,19 @@
+test "a stick is the same from either end" { expect Stick.between(3, 1) == Stick.between(1, 3) }
+
+test "a ball may have empty holes" {
+  expect Model.of([:carbon, :oxygen], [Stick.between(0, 1)]).sticks.size == 1
+}
+
+test "each stick of a multiple bond takes a hole" {
+  stick = Stick.between(0, 1)
+  expect Model.of([:carbon, :oxygen], [stick, stick]).sticks.size == 2
+  expect Model.of([:carbon, :oxygen], [stick, stick, stick]) fails TooFewHoles {
+    ball: 1,
+    sticks: 3,
+  }
+}
+
+test "every ball has room for its usual sticks" {
+  element = each(Element.all)
+  expect 1 <= element.valence <= element.holes
+}
