@@ -1,0 +1,157 @@
+// A lesson card: the moves that rebuild one model into another, for a given matching.
+import ./kit { Model, Stick, holes_used }
+import ./matching { Matching }
+
+pub type Move = pull(Stick) | add(Stick)
+
+// How many sticks of the same two balls as `stick` are in place once `moves` are made.
+pub spec fn sticks_after(start: [Stick], moves: [Move], stick: Stick) -> Int {
+  start.count_of(stick) + moves.count_of(:add(stick)) - moves.count_of(:pull(stick))
+}
+
+// How many of a ball's holes are in use once `moves` are made.
+pub spec fn holes_after(start: [Stick], moves: [Move], ball: Int) -> Int {
+  holes_used(start, ball) + moves.sum(move => holes_taken(move, ball))
+}
+
+spec fn holes_taken(move: Move, ball: Int) -> Int {
+  match move {
+    :pull(stick) => if stick.low == ball or stick.high == ball { -1 } else { 0 }
+    :add(stick) => if stick.low == ball or stick.high == ball { 1 } else { 0 }
+  }
+}
+
+pub type Card {
+  pub readonly start: Model,
+  pub readonly target: Model,
+  pub readonly matching: Matching,
+  pub readonly moves: List<Move>,
+}
+  // Every ball stands for an atom of its own element.
+  claim @matching.fits(@start, @target)
+
+  // Following the card gives exactly the target's bonds.
+  claim every stick: Stick {
+    sticks_after(@start.sticks, @moves, stick) == @matching.wanted_sticks(@target).count_of(stick)
+  }
+
+  // No step pulls a stick that isn't there, or needs a hole that a ball doesn't have.
+  claim every done in 0..=@moves.size {
+    every stick: Stick { sticks_after(@start.sticks, @moves[..done], stick) >= 0 }
+  }
+
+  claim every done in 0..=@moves.size {
+    every ball in 0..@start.balls.size {
+      holes_after(@start.sticks, @moves[..done], ball) <= @start.balls[ball].holes
+    }
+  }
+
+  // No move is undone by another, so a card is as short as its matching allows.
+  claim every stick: Stick {
+    @moves.count_of(:pull(stick)) == 0 or @moves.count_of(:add(stick)) == 0
+  }
+
+pub fn Card.new(start: Model, target: Model, matching: Matching) -> Card {
+  require matching.fits(start, target)
+  claim result.start == start and result.target == target and result.matching == matching
+
+  wanted = matching.wanted_sticks(target)
+  moves = moves_between(start.sticks, wanted)
+  Card { start, target, matching, moves }
+}
+
+// Every pull comes before any add, so a ball never holds more than it starts or ends with.
+fn moves_between(have: [Stick], want: [Stick]) -> List<Move> {
+  claim every stick: Stick { sticks_after(have, result, stick) == want.count_of(stick) }
+  claim every stick: Stick {
+    result.count_of(:pull(stick)) == 0 or result.count_of(:add(stick)) == 0
+  }
+
+  claim every done in 0..=result.size {
+    every stick: Stick { sticks_after(have, result[..done], stick) >= 0 }
+  }
+
+  claim every done in 0..=result.size {
+    every ball: Int {
+      holes_after(have, result[..done], ball) <= max(holes_used(have, ball), holes_used(want, ball))
+    }
+  }
+
+  pulls = surplus(have, want)
+  adds = surplus(want, have)
+  prove is_permutation(have + adds, want + pulls)
+  prove every ball: Int {
+    holes_used(have, ball) + holes_used(adds, ball)
+      == holes_used(want, ball) + holes_used(pulls, ball)
+  }
+
+  var moves = List<Move>()
+  for at, pulled in pulls {
+    invariant every stick: Stick {
+      moves.count_of(:pull(stick)) == pulls[..at].count_of(stick)
+        and moves.count_of(:add(stick)) == 0
+    }
+
+    invariant every ball: Int {
+      holes_after(have, moves, ball) == holes_used(have, ball) - holes_used(pulls[..at], ball)
+    }
+
+    invariant every done in 0..=moves.size {
+      every ball: Int {
+        holes_after(have, moves[..done], ball) <= holes_used(have, ball)
+      }
+    }
+
+    moves.push(:pull(pulled))
+  }
+
+  for at, added in adds {
+    invariant every stick: Stick {
+      moves.count_of(:pull(stick)) == pulls.count_of(stick)
+        and moves.count_of(:add(stick)) == adds[..at].count_of(stick)
+    }
+
+    invariant every ball: Int {
+      holes_after(have, moves, ball)
+        == holes_used(have, ball) - holes_used(pulls, ball) + holes_used(adds[..at], ball)
+    }
+
+    invariant every done in 0..=moves.size {
+      every ball: Int {
+        holes_after(have, moves[..done], ball)
+          <= max(holes_used(have, ball), holes_used(want, ball))
+      }
+    }
+
+    moves.push(:add(added))
+  }
+
+  moves
+}
+
+// Returns what's left of `sticks` when each of `others` has canceled one that's the same.
+fn surplus(sticks: [Stick], others: [Stick]) -> List<Stick> {
+  claim every stick: Stick {
+    result.count_of(stick) == max(sticks.count_of(stick) - others.count_of(stick), 0)
+  }
+
+  var unpaired = Map<Stick, Int>()
+  for at, other in others {
+    invariant every stick: Stick { (unpaired.get(stick) else 0) == others[..at].count_of(stick) }
+
+    unpaired.increment(other)
+  }
+
+  var left = List<Stick>()
+  for at, next in sticks {
+    invariant every stick: Stick {
+      (unpaired.get(stick) else 0) == max(others.count_of(stick) - sticks[..at].count_of(stick), 0)
+        and left.count_of(stick) == max(sticks[..at].count_of(stick) - others.count_of(stick), 0)
+    }
+
+    if (unpaired.get(next) else 0) > 0 { unpaired[next] -= 1 } else { left.push(next) }
+  }
+
+  left.sort()
+  left
+}
