@@ -1,0 +1,54 @@
+// Lists each stick by its two balls, as in "C0-O1".
+fn sticks_of(text: Str) -> Text {
+  model = parse(text)
+  model.sticks
+    .map(stick => {
+      "{model.balls[stick.low].symbol}{stick.low}-{model.balls[stick.high].symbol}{stick.high}"
+    })
+    .join(" ")
+}
+
+test "hydrogens fill each atom's usual valence" {
+  expect sticks_of("O") == "O0-H1 O0-H2"
+  expect sticks_of("C#N") == "C0-N1 C0-N1 C0-N1 C0-H2"
+  expect sticks_of("NCl") == "N0-Cl1 N0-H2 N0-H3"
+  expect sticks_of("O=S=O") == "O0-S1 O0-S1 S1-O2 S1-O2"
+  expect sticks_of("O=P(F)F") == "O0-P1 O0-P1 P1-F2 P1-F3 P1-H4"
+}
+
+test "an atom in brackets gets just the hydrogens that it states" {
+  expect sticks_of("[H][H]") == "H0-H1"
+  expect sticks_of("[C]=O") == "C0-O1 C0-O1"
+  expect sticks_of("[CH2][OH]") == "C0-O1 C0-H2 C0-H3 O1-H4"
+  expect parse("[Ca]").balls == [:calcium]
+}
+
+test "branches nest" {
+  expect sticks_of("FC(N(F)F)(Cl)Br") == "F0-C1 C1-N2 N2-F3 N2-F4 C1-Cl5 C1-Br6"
+}
+
+test "either end of a ring gives its bond, and its digit can be used again" {
+  expect sticks_of(each("N=1ON1", "N1ON=1", "N=1O-N=1")) == "N0-O1 O1-N2 N0-N2 N0-N2"
+  expect parse("C1CC1C1CC1").sticks.size == 17
+}
+
+test "what a kit can't show is refused" {
+  expect parse(
+    each("", "C=", "C()", "C(1)", "H2O", "CH4", "NaCl", "[Cu]", "[13C]", "C.C", "F/C=C/F", "Cé")
+  ) fails :expected_atom
+  expect parse("Cc1ccccc1") fails :aromatic
+  expect parse(each("[OH-]", "[C@H](F)(Cl)Br", "[C")) fails :unclosed_bracket
+  expect parse(each("C(C", "CC)")) fails :unmatched_parenthesis
+  expect parse(each("C1CC", "O2")) fails :unclosed_ring
+  expect parse(each("C11", "C1C1", "C=1CC#1")) fails :bad_ring
+  expect parse("C#O") fails :too_few_holes(:oxygen, 3)
+  expect parse("[CH5]") fails :too_few_holes(:carbon, 5)
+}
+
+type Letter = Size where it < 14
+
+test "any mix of SMILES' characters is read or refused" (letters: List<Letter>) {
+  text = letters.map(at => "CNOSHl[]()=#12"[at..at + 1]).join("")
+  model = parse(text) catch _ { return }
+  expect model.sticks.size >= model.balls.size - 1
+}
