@@ -1,0 +1,91 @@
+// One side of a rebuild, such as "methane + 2 O=O".
+import ./catalog { Known }
+import ./kit { Element, Model, Stick }
+import ./smiles
+
+// A molecule has the balls from `first` up to `end` of its side's model.
+pub data Molecule { name: Text, first: Size, end: Size }
+
+pub data Side { title: Text, molecules: List<Molecule>, model: Model }
+
+pub type Problem =
+  | missing_molecule
+  | bad_count(term: Text)
+  | unknown_name(name: Text)
+  | bad_smiles(text: Text, problem: smiles.Problem)
+
+pub fn Problem.message(self) -> Text {
+  match self {
+    :missing_molecule => "expected molecules with + between them, as in \"methane + 2 O=O\""
+    :bad_count(term) => "\"{term}\" has a count that's zero or too large"
+    :unknown_name(name) =>
+      "no molecule is named \"{name}\". Use SMILES with capital letters, or one of: {names()}"
+    :bad_smiles(text, problem) =>
+      "\"{text}\" is neither a known name nor usable SMILES: {problem.message()}"
+  }
+}
+
+fn names() -> Text { Known.all.map(known => known.title).join(", ") }
+
+type Term { count: Size, name: Text, model: Model }
+
+pub fn parse(text: Str) -> Side {
+  var terms = List<Term>()
+  for term in text.split('+') { terms.push(parse_term(term.trim())) }
+
+  var balls = List<Element>(), sticks = List<Stick>(), molecules = List<Molecule>()
+  for term in terms {
+    for _ in 0..term.count {
+      first = balls.size
+      balls.extend(term.model.balls)
+      for stick in term.model.sticks {
+        sticks.push(Stick.between(first + stick.low, first + stick.high))
+      }
+
+      molecules.push(Molecule { name: term.name, first, end: balls.size })
+    }
+  }
+
+  title = terms
+    .map(term => if term.count == 1 { term.name } else { "{term.count} {term.name}" })
+    .join(" + ")
+  model = Model.of(balls, sticks) catch _ { panic("each molecule fits its own holes") }
+  Side { title, molecules, model }
+}
+
+const digits = ascii_set("0123456789")
+
+fn parse_term(term: Str) -> Term {
+  count_end = term.skip(0, digits)
+  name = term[count_end..].trim()
+  if name.is_empty() { fail Problem.missing_molecule }
+
+  count = if count_end == 0 {
+    1
+  } else {
+    parse_count(term[..count_end]) else fail Problem.bad_count(term)
+  }
+
+  known = catalog.find(name)
+  if known is none and name[0] is 'a'..='z' { fail Problem.unknown_name(name) }
+
+  model = smiles.parse(known?.smiles else name) catch e { fail Problem.bad_smiles(name, e) }
+  Term { count, name: known?.title else name, model }
+}
+
+fn parse_count(text: Str) -> Size? {
+  count = try Size.of(try text.to_int())
+  if count > 0 { count } else { none }
+}
+
+// Returns a formula such as C2H6O.
+pub fn formula(balls: [Element]) -> Text {
+  var text = ""
+  for element in Element.all {
+    count = balls.count(ball => ball == element)
+    if count > 0 { text.add(element.symbol) }
+    if count > 1 { text.add_int(count) }
+  }
+
+  text
+}

@@ -1,0 +1,23 @@
+test "counts, names and SMILES can be mixed" {
+  parsed = parse(" Carbon  Dioxide+2[H][H] + 1 O ")
+  expect parsed.title == "carbon dioxide + 2 [H][H] + O"
+  expect parsed.molecules.map(molecule => (molecule.first, molecule.end))
+    == [(0, 3), (3, 5), (5, 7), (7, 10)]
+  expect parsed.model.sticks[4..]
+    == [Stick.between(3, 4), Stick.between(5, 6), Stick.between(7, 8), Stick.between(7, 9)]
+}
+
+test "each name has its textbook formula" {
+  expect Known.all.map(known => formula(parse(known.title).model.balls)).join(" ")
+    == "C2H4O C2H4O2 C3H6O H3N C9H8O4 C6H6 C4H10 CO2 CO Cl2 C2H6O C2H6 C2H6O C2H4 C4H8O2 C2H2 "
+      + "C6H12O6 C6H12O6 C2H5NO2 H2 HCl H2O2 C4H10 CH4 CH4O N2 C8H18 O2 C3H8 C7H6O3 C12H22O11 "
+      + "CH4N2O H2O"
+}
+
+test "mistakes are refused" {
+  expect parse(each("", " ", "water +", "+ water", "2")) fails :missing_molecule
+  expect parse(each("0 water", "99999999999999999999 water")) fails :bad_count(_)
+  expect parse("2 watter") fails :unknown_name("watter")
+  expect parse("-1 water") fails :bad_smiles(_, :expected_atom)
+  expect parse("[NH4+]") fails :bad_smiles(_, :unclosed_bracket)
+}
