@@ -1,0 +1,1 @@
+# files: legacy/kit_cards.py

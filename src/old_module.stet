@@ -1,0 +1,46 @@
+// Calls the old Python module, legacy/kit_cards.py, through the glue in old_module.py.
+import ./kit { Model }
+import ./matching { Matching }
+
+// A model as the old module takes it: a symbol for each atom, and two atoms for each stick.
+pub data OldModel { elements: List<Text>, sticks: List<(Size, Size)> }
+
+// An element that the two sides have different numbers of.
+pub data Mismatch { element: Text, in_start: Size, in_target: Size }
+
+pub port OldModule {
+  check_parts(start: [Text], target: [Text]) readonly -> List<Mismatch>
+  match_atoms(start: OldModel, target: OldModel) readonly -> List<Size>
+}
+
+pub data DifferentParts { mismatches: List<Mismatch> }
+pub data WrongMatching {}
+
+// Runs the parts check, and then the old matching. Nothing is proved about the Python, so its
+// matching is checked here.
+pub fn checked_matching(start: Model, target: Model) -> Matching {
+  claim if succeeds { result.fits(start, target) }
+  claim if succeeds {
+    last OldModule.match_atoms returned atom_of and result.atom_of == atom_of
+  }
+
+  claim before OldModule.match_atoms(_, _) {
+    last OldModule.check_parts returned mismatches and mismatches.is_empty()
+  }
+
+  old_start = to_old(start)
+  old_target = to_old(target)
+  mismatches = OldModule.check_parts(old_start.elements, old_target.elements)
+  if not mismatches.is_empty() { fail DifferentParts { mismatches } }
+
+  found = Matching.of(OldModule.match_atoms(old_start, old_target)) else fail WrongMatching {}
+  if not found.fits(start, target) { fail WrongMatching {} }
+  found
+}
+
+fn to_old(model: Model) -> OldModel {
+  OldModel {
+    elements: model.balls.map(ball => "{ball.symbol}"),
+    sticks: model.sticks.map(stick => (stick.low, stick.high)),
+  }
+}

@@ -1,0 +1,26 @@
+import ./side
+
+fn atoms_for(start: Str, target: Str) -> List<Size> {
+  checked_matching(side.parse(start).model, side.parse(target).model).atom_of
+}
+
+test "Python matches atoms by their neighbors" {
+  expect atoms_for("CCO", "OCC") == [2, 1, 0, 6, 7, 8, 4, 5, 3]
+}
+
+test "Python reports the parts that differ" {
+  expect atoms_for("hydrogen + oxygen", "water") fails DifferentParts {
+    mismatches: [Mismatch { element: "O", in_start: 2, in_target: 1 }],
+  }
+}
+
+test "a matching that repeats, drops, invents or changes an atom is refused" {
+  OldModule.match_atoms.answer_next(each([0, 1, 1], [0, 1], [0, 1, 2, 3], [0, 1, 3], [1, 0, 2]))
+  expect atoms_for("water", "water") fails WrongMatching {}
+}
+
+test "different parts are refused even if the parts check passes them" {
+  OldModule.check_parts.answer_next([])
+  OldModule.match_atoms.answer_next([0, 1])
+  expect atoms_for("hydrogen", "oxygen") fails WrongMatching {}
+}
