@@ -46,6 +46,29 @@ pub fn Frame.of(model: Model) -> Frame {
   Frame { balls: model.balls, hubs, cap_pairs }
 }
 
+// Given a target hub for each start hub, counts the hubs' sticks that can stay in place.
+pub fn kept_sticks(start: Frame, target: Frame, partners: [Size]) -> Int {
+  var kept = 0
+  for at, hub in start.hubs {
+    partner = target.hubs[partners[at]]
+    for link in hub.links {
+      if link.hub > at
+          and partner.links.first_where(other => other.hub == partners[link.hub]) is some(other) {
+        kept += min(link.sticks, other.sticks)
+      }
+    }
+
+    // The nth cap of an element stays if the partner has that many.
+    for nth, cap in hub.caps {
+      element = start.balls[cap]
+      earlier = hub.caps[..nth].count(other => start.balls[other] == element)
+      if earlier < partner.caps.count(other => target.balls[other] == element) { kept += 1 }
+    }
+  }
+
+  kept
+}
+
 // Given a target hub for each start hub, returns a target atom for each start ball. The caps keep
 // as many sticks as they can. The two frames must have the same parts.
 pub fn match_caps(start: Frame, target: Frame, partners: [Size]) -> List<Size> {
@@ -103,7 +126,7 @@ pub fn hubs_in_order(start: Frame, target: Frame) -> List<Size> {
   ).map(pair => pair.1)
 }
 
-fn Frame.hub_numbers(self) -> List<Size> { List.filled_by(@hubs.size, hub => Size(hub)) }
+pub fn Frame.hub_numbers(self) -> List<Size> { List.filled_by(@hubs.size, hub => Size(hub)) }
 
 // Pairs each of `ours` in turn with the first of `theirs` that's left and has the same key, if any.
 fn pair_up<T: Copy, K: Key + Copy>(

@@ -1,0 +1,59 @@
+// Slow, obvious versions for the tests to compare with, and models to try them on.
+import random
+import ./kit { Element, Model, Stick }
+
+// Tries every way to give each ball an atom of its element.
+pub fn fewest_moves(start: Model, target: Model) -> Int {
+  var atom_of = List<Int>()
+  fewest_from(start, target, bond_table(start), bond_table(target), edit atom_of)
+}
+
+fn fewest_from(
+  start: Model,
+  target: Model,
+  have: [List<Int>],
+  want: [List<Int>],
+  edit atom_of: List<Int>,
+) -> Int {
+  ball = atom_of.size
+  if ball == start.balls.size { return 0 }
+
+  var fewest = Int.max_value()
+  for atom, element in target.balls {
+    if element != start.balls[ball] or atom_of.has(atom) { continue }
+    var moves = 0
+    for other, other_atom in atom_of { moves += (have[ball][other] - want[atom][other_atom]).abs() }
+    atom_of.push(atom)
+    fewest = min(fewest, moves + fewest_from(start, target, have, want, edit atom_of))
+    _ = atom_of.pop()
+  }
+
+  fewest
+}
+
+fn bond_table(model: Model) -> List<List<Int>> {
+  var bonds = List.filled(model.balls.size, List.filled(model.balls.size, 0))
+  for stick in model.sticks {
+    bonds[stick.low][stick.high] += 1
+    bonds[stick.high][stick.low] += 1
+  }
+
+  bonds
+}
+
+// Shuffles the balls, and pushes sticks into them at random.
+pub fn random_model(parts: [Element], edit rng: random.Rng) -> Model {
+  var balls = copy parts, sticks = List<Stick>()
+  rng.shuffle(edit balls)
+  var free = balls.map(ball => ball.holes)
+  for _ in 0..rng.below(4 * balls.size) {
+    a = rng.below(balls.size)
+    b = rng.below(balls.size)
+    if a == b or free[a] == 0 or free[b] == 0 { continue }
+    sticks.push(Stick.between(a, b))
+    free[a] -= 1
+    free[b] -= 1
+  }
+
+  Model.of(balls, sticks) catch _ { panic("only free holes are used") }
+}

@@ -1,0 +1,140 @@
+// Looks for the matching that keeps the most sticks in place, and so takes the fewest moves.
+//
+// This is a branch and bound over the hubs. At each step, the best assignment of the unmatched hubs
+// by their gains is both a matching to try and a limit on all the others.
+import graph
+import ./ends { Anchors, Gain }
+import ./frame { Frame }
+import ./kit { Element, Model }
+import ./matching { Matching }
+
+type Search {
+  start: Frame,
+  target: Frame,
+  start_anchors: Anchors,
+  target_anchors: Anchors,
+  // For each start hub, the target hubs that can't beat `best`, given the pairs matched so far.
+  ruled_out: List<List<Size>>,
+  best: List<Size>,
+  best_kept: Int,
+}
+
+// A start hub and a target hub.
+type Pair { ours: Size, theirs: Size, gain: Gain }
+
+// The two models must have the same parts.
+pub fn best_matching(start: Model, target: Model) -> Matching {
+  claim result.fits(start, target)
+
+  var search = Search.new(Frame.of(start), Frame.of(target))
+  search.explore(0)
+  found = Matching.of(frame.match_caps(search.start, search.target, search.best))
+    else panic("the search uses each atom once")
+  if not found.fits(start, target) { panic("the search keeps each ball's element") }
+  found
+}
+
+fn Search.new(start: Frame, target: Frame) -> Search {
+  best = frame.hubs_in_order(start, target)
+  Search {
+    start,
+    target,
+    start_anchors: List.filled(best.size, none),
+    target_anchors: List.filled(best.size, none),
+    ruled_out: List.filled(best.size, []),
+    best,
+    best_kept: frame.kept_sticks(start, target, best),
+  }
+}
+
+// Once this returns, no matching that has the pairs matched so far is better than `best`.
+// `banked` is the half sticks that those pairs keep.
+fn Search.explore(edit self, banked: Int) {
+  ruled_out_before = @ruled_out.map(hubs => hubs.size)
+  while @propose() is some(pairs) {
+    @keep_if_best(pairs)
+    limit = (banked + pairs.sum(pair => pair.gain.sure + pair.gain.hoped)) / 2
+    if limit <= @best_kept { break }
+
+    pair = @pair_to_try(pairs)
+    @start_anchors[pair.ours] = pair.theirs
+    @target_anchors[pair.theirs] = pair.theirs
+    @explore(banked + pair.gain.sure)
+    @start_anchors[pair.ours] = none
+    @target_anchors[pair.theirs] = none
+    @ruled_out[pair.ours].push(pair.theirs)
+  }
+
+  for hub, size in ruled_out_before { @ruled_out[hub].truncate(size) }
+}
+
+// Pairs off the unmatched hubs for the greatest total gain. Returns none if that can't be done
+// without a pair that's ruled out.
+fn Search.propose(self) -> List<Pair>? {
+  var pairs = List<Pair>()
+  for element in Element.all {
+    ours = unmatched(@start, @start_anchors, element)
+    theirs = unmatched(@target, @target_anchors, element)
+    our_ends = ours.map(hub => ends.of_hub(@start, @start_anchors, hub))
+    their_ends = theirs.map(hub => ends.of_hub(@target, @target_anchors, hub))
+
+    // A pair that's ruled out costs more than any whole assignment without one.
+    max_gain = 2 * element.holes
+    var costs = List<u32>()
+    for row, hub in ours {
+      for column, other in theirs {
+        gain = ends.gain(our_ends[row], their_ends[column])
+        costs.push(
+          u32(
+            if @ruled_out[hub].has(other) {
+              max_gain * ours.size + 1
+            } else {
+              max_gain - gain.sure - gain.hoped
+            }
+          )
+        )
+      }
+    }
+
+    for row, assigned in graph.min_cost_assignment(ours.size, theirs.size, costs) {
+      column = assigned else panic("both sides have the same parts")
+      if @ruled_out[ours[row]].has(theirs[column]) { return none }
+      pairs.push(Pair {
+        ours: ours[row],
+        theirs: theirs[column],
+        gain: ends.gain(our_ends[row], their_ends[column]),
+      })
+    }
+  }
+
+  pairs
+}
+
+fn unmatched(of: Frame, anchors: Anchors, element: Element) -> List<Size> {
+  of.hub_numbers().filter(hub => anchors[hub] is none and of.hubs[hub].element == element)
+}
+
+fn Search.keep_if_best(edit self, pairs: [Pair]) {
+  var anchors = copy @start_anchors
+  for pair in pairs { anchors[pair.ours] = pair.theirs }
+  partners = anchors.map(anchor => anchor else panic("a proposal has every unmatched hub"))
+  kept = frame.kept_sticks(@start, @target, partners)
+  if kept > @best_kept {
+    @best = partners
+    @best_kept = kept
+  }
+}
+
+// Growing outward from what's matched shows a bad choice soonest.
+fn Search.pair_to_try(self, pairs: [Pair]) -> Pair {
+  pairs
+      .filter(pair => pair.gain.hoped > 0)
+      .max_by(
+        pair => (
+          @start.hubs[pair.ours].links.count(link => @start_anchors[link.hub] is not none),
+          pair.gain.hoped,
+          pair.gain.sure,
+        )
+      )
+    else panic("a proposal with only sure gains reaches its limit")
+}

@@ -1,0 +1,41 @@
+import random
+import ./card { Card }
+import ./plain
+import ./side
+
+fn moves(start: Model, target: Model) -> Int {
+  Card(start, target, best_matching(start, target)).moves.size
+}
+
+fn moves_for(start: Str, target: Str) -> Int {
+  moves(side.parse(start).model, side.parse(target).model)
+}
+
+test "rebuilds that can be counted by hand" {
+  expect moves_for("CCCCO", "OCCCC") == 0
+  expect moves_for("2 hydrogen + oxygen", "2 water") == 8
+  expect moves_for("ethanol", "dimethyl ether") == 4
+  expect moves_for("butane", "isobutane") == 4
+  expect moves_for("acetic acid + ethanol", "ethyl acetate + water") == 4
+  expect moves_for("methane + 2 oxygen", "carbon dioxide + 2 water") == 16
+}
+
+test "no matching of a random model takes fewer moves" {
+  parts = side.parse(
+    each(
+      "C1=CC=C1",
+      "O=C=O + OO",
+      "NC(=O)N + [S]",
+      "7 [C]",
+      "4 [C] + 3 [O]",
+      "2 Cl + CCl",
+      "[S] + [P] + 2 FF + O",
+    )
+  ).model.balls
+  var rng = random.new(1)
+  for _ in 0..150 {
+    start = plain.random_model(parts, edit rng)
+    target = plain.random_model(parts, edit rng)
+    expect moves(start, target) == plain.fewest_moves(start, target)
+  }
+}
