@@ -2,13 +2,14 @@
 import unicode/wrapping
 import ./card { Card }
 import ./kit { Element, Model }
+import ./lesson { Lesson }
 import ./side { Side }
 
 const card_width = 78.0
 
 const disclaimer = "This card is for rebuilding models. It doesn't show how a real reaction goes."
 
-pub fn text(start: Side, target: Side, card: Card) -> Text {
+pub fn text(start: Side, target: Side, lesson: Lesson) -> Text {
   labels = labels_of(start.model.balls)
   lines = wrapped("{start.title} -> {target.title}", "")
     + [""]
@@ -16,10 +17,10 @@ pub fn text(start: Side, target: Side, card: Card) -> Text {
     + ["", "Start with these, and label the balls:"]
     + molecules(start, labels)
     + [""]
-    + steps(card, labels)
+    + steps(lesson.card, labels)
     + ["", "You now have:"]
-    + molecules(target, card.matching.ball_of.map(ball => labels[ball]))
-    + ["", disclaimer]
+    + molecules(target, lesson.card.matching.ball_of.map(ball => labels[ball]))
+    + ["", comparison(lesson), disclaimer]
   lines.join("\n") + "\n"
 }
 
@@ -93,6 +94,13 @@ fn steps(card: Card, labels: [Text]) -> List<Text> {
   }
 
   lines
+}
+
+fn comparison(lesson: Lesson) -> Text {
+  moves = lesson.card.moves.size
+  old_moves = lesson.old_card.moves.size
+  if moves == old_moves { return "Moves: {moves}, the same as the old card." }
+  "Moves: {moves}, which is {old_moves - moves} fewer than the old card's {old_moves}."
 }
 
 // Lines after the first are indented further.

@@ -4,8 +4,8 @@
 import cli
 import io
 import system
-import ./card { Card }
 import ./layout
+import ./lesson { Lesson }
 import ./old_module { DifferentParts, WrongMatching }
 import ./side { Side }
 
@@ -42,7 +42,7 @@ fn describe(parts: DifferentParts) -> Text {
 fn run(options: Options) {
   start = read_side("START", options.start)
   target = read_side("TARGET", options.target)
-  matching = old_module.checked_matching(start.model, target.model) catch e {
+  lesson = Lesson.plan(start.model, target.model) catch e {
     fail match e {
       DifferentParts(parts) => Failure { trouble: :different_parts, message: describe(parts) }
       WrongMatching(_) => Failure {
@@ -52,7 +52,7 @@ fn run(options: Options) {
     }
   }
 
-  io.write_stdout(layout.text(start, target, Card(start.model, target.model, matching))) catch e {
+  io.write_stdout(layout.text(start, target, lesson)) catch e {
     fail Failure { trouble: :no_card, message: "the card is incomplete: {e}" }
   }
 }
