@@ -57,3 +57,18 @@ pub fn random_model(parts: [Element], edit rng: random.Rng) -> Model {
 
   Model.of(balls, sticks) catch _ { panic("only free holes are used") }
 }
+
+// Makes one random model of `parts`, and sets `copies` of it side by side.
+pub fn repeated_model(parts: [Element], copies: Int, edit rng: random.Rng) -> Model {
+  piece = random_model(parts, edit rng)
+  var balls = List<Element>(), sticks = List<Stick>()
+  for _ in 0..copies {
+    for stick in piece.sticks {
+      sticks.push(Stick.between(balls.size + stick.low, balls.size + stick.high))
+    }
+
+    balls.extend(piece.balls)
+  }
+
+  Model.of(balls, sticks) catch _ { panic("each copy fits its own holes") }
+}

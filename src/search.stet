@@ -7,6 +7,7 @@ import ./ends { Anchors, Gain }
 import ./frame { Frame }
 import ./kit { Element, Model }
 import ./matching { Matching }
+import ./symmetry
 
 type Search {
   start: Frame,
@@ -62,10 +63,18 @@ fn Search.explore(edit self, banked: Int) {
     @explore(banked + pair.gain.sure)
     @start_anchors[pair.ours] = none
     @target_anchors[pair.theirs] = none
-    @ruled_out[pair.ours].push(pair.theirs)
+    @rule_out(pair)
   }
 
   for hub, size in ruled_out_before { @ruled_out[hub].truncate(size) }
+}
+
+// Rules out a pair that's been explored, with every pair that would only lead to the same cards.
+fn Search.rule_out(edit self, pair: Pair) {
+  theirs = symmetry.interchangeable(@target, @target_anchors, pair.theirs)
+  for hub in symmetry.interchangeable(@start, @start_anchors, pair.ours) {
+    @ruled_out[hub].extend(theirs)
+  }
 }
 
 // Pairs off the unmatched hubs for the greatest total gain. Returns none if that can't be done
