@@ -20,7 +20,7 @@ pub fn text(start: Side, target: Side, lesson: Lesson) -> Text {
     + steps(lesson.card, labels)
     + ["", "You now have:"]
     + molecules(target, lesson.card.matching.ball_of.map(ball => labels[ball]))
-    + ["", comparison(lesson), disclaimer]
+    + ["", comparison(lesson), certainty(lesson), disclaimer]
   lines.join("\n") + "\n"
 }
 
@@ -101,6 +101,11 @@ fn comparison(lesson: Lesson) -> Text {
   old_moves = lesson.old_card.moves.size
   if moves == old_moves { return "Moves: {moves}, the same as the old card." }
   "Moves: {moves}, which is {old_moves - moves} fewer than the old card's {old_moves}."
+}
+
+fn certainty(lesson: Lesson) -> Text {
+  if lesson.is_shortest or lesson.card.moves.is_empty() { return "No card can take fewer moves." }
+  "The search stopped early, so there may be a shorter card."
 }
 
 // Lines after the first are indented further.

@@ -1,4 +1,4 @@
-// rebuild START TARGET
+// rebuild [--effort N] START TARGET
 //
 // Prints a lesson card that shows how to rebuild one set of molecule models into another.
 import cli
@@ -9,13 +9,19 @@ import ./lesson { Lesson }
 import ./old_module { DifferentParts, WrongMatching }
 import ./side { Side }
 
+const work_per_effort = 1_000_000
+
+// The upper limit only keeps the work within a Size.
+type Effort = Int where 0 <= it <= 1_000_000_000
+
 // Prints which sticks to pull and add to rebuild one set of molecule models into another.
 data Options {
-  start: Text,   // names or SMILES, as in "methane + 2 O=O"
-  target: Text,  // the same, as in "carbon dioxide + 2 water"
+  start: Text,           // names or SMILES, as in "methane + 2 O=O"
+  target: Text,          // the same, as in "carbon dioxide + 2 water"
+  effort: Effort = 100,  // how long to search before settling for the best card so far
 }
 
-Options is cli.Cli { start as "START", target as "TARGET" }
+Options is cli.Cli { start as "START", target as "TARGET", effort as "--effort N" }
 
 table Trouble     | exit_code: u8 {
   different_parts | 1
@@ -42,7 +48,7 @@ fn describe(parts: DifferentParts) -> Text {
 fn run(options: Options) {
   start = read_side("START", options.start)
   target = read_side("TARGET", options.target)
-  lesson = Lesson.plan(start.model, target.model) catch e {
+  lesson = Lesson.plan(start.model, target.model, options.effort * work_per_effort) catch e {
     fail match e {
       DifferentParts(parts) => Failure { trouble: :different_parts, message: describe(parts) }
       WrongMatching(_) => Failure {

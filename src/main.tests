@@ -30,6 +30,7 @@ test "a whole card" {
       ethane (C2H6): C1-C2 C1-H1 C1-H2 C1-H5 C2-H3 C2-H4 C2-H6
 
     Moves: 4, the same as the old card.
+    No card can take fewer moves.
     This card is for rebuilding models. It doesn't show how a real reaction goes.
 
     """
@@ -39,6 +40,11 @@ test "a card says how many moves it saves" {
   expect rebuild(["C(C)CCO", "OCCCC"]) == 0
   expect Stdout.out.contains("There's no stick to move.\n")
   expect Stdout.out.contains("Moves: 0, which is 6 fewer than the old card's 6.\n")
+}
+
+test "a card says when the search stopped early" {
+  expect rebuild(["--effort", "0", "CCCCO", "CC(C)CO"]) == 0
+  expect Stdout.out.contains("The search stopped early") and not Stdout.out.contains("No card can")
 }
 
 test "a card says when it needs more sticks" {

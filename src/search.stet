@@ -18,24 +18,30 @@ type Search {
   ruled_out: List<List<Size>>,
   best: List<Size>,
   best_kept: Int,
+  work_left: Int,
+  ran_out: Bool = false,
 }
 
 // A start hub and a target hub.
 type Pair { ours: Size, theirs: Size, gain: Gain }
 
-// The two models must have the same parts.
-pub fn best_matching(start: Model, target: Model) -> Matching {
-  claim result.fits(start, target)
+// If the search is complete, no matching takes fewer moves.
+pub data Found { matching: Matching, is_complete: Bool }
 
-  var search = Search.new(Frame.of(start), Frame.of(target))
+// The two models must have the same parts. The search is limited by a count of its work and not by
+// the clock, so that the same rebuild always gives the same card.
+pub fn best_matching(start: Model, target: Model, max_work: Size) -> Found {
+  claim result.matching.fits(start, target)
+
+  var search = Search.new(Frame.of(start), Frame.of(target), max_work)
   search.explore(0)
   found = Matching.of(frame.match_caps(search.start, search.target, search.best))
     else panic("the search uses each atom once")
   if not found.fits(start, target) { panic("the search keeps each ball's element") }
-  found
+  Found { matching: found, is_complete: not search.ran_out }
 }
 
-fn Search.new(start: Frame, target: Frame) -> Search {
+fn Search.new(start: Frame, target: Frame, max_work: Size) -> Search {
   best = frame.hubs_in_order(start, target)
   Search {
     start,
@@ -45,14 +51,15 @@ fn Search.new(start: Frame, target: Frame) -> Search {
     ruled_out: List.filled(best.size, []),
     best,
     best_kept: frame.kept_sticks(start, target, best),
+    work_left: max_work,
   }
 }
 
-// Once this returns, no matching that has the pairs matched so far is better than `best`.
-// `banked` is the half sticks that those pairs keep.
+// Once this returns, no matching that has the pairs matched so far is better than `best`, unless
+// the work ran out. `banked` is the half sticks that those pairs keep.
 fn Search.explore(edit self, banked: Int) {
   ruled_out_before = @ruled_out.map(hubs => hubs.size)
-  while @propose() is some(pairs) {
+  while @pay_for_proposal() and @propose() is some(pairs) {
     @keep_if_best(pairs)
     limit = (banked + pairs.sum(pair => pair.gain.sure + pair.gain.hoped)) / 2
     if limit <= @best_kept { break }
@@ -63,10 +70,24 @@ fn Search.explore(edit self, banked: Int) {
     @explore(banked + pair.gain.sure)
     @start_anchors[pair.ours] = none
     @target_anchors[pair.theirs] = none
+    if @ran_out { break }
     @rule_out(pair)
   }
 
   for hub, size in ruled_out_before { @ruled_out[hub].truncate(size) }
+}
+
+// A unit of work takes about as long as comparing two hubs. A proposal visits every hub, compares
+// the unmatched ones of each element, and then assigns them, which takes cubic time at worst.
+fn Search.pay_for_proposal(edit self) -> Bool {
+  var work = 16.0 * F64(@start.hubs.size)
+  for element in Element.all {
+    size = F64(unmatched(@start, @start_anchors, element).size)
+    work += size * size * (1.0 + size / 256.0)
+  }
+
+  if work.to_int(0, @work_left) is some(paid) { @work_left -= paid } else { @ran_out = true }
+  not @ran_out
 }
 
 // Rules out a pair that's been explored, with every pair that would only lead to the same cards.

@@ -4,7 +4,9 @@ import ./plain
 import ./side
 
 fn moves(start: Model, target: Model) -> Int {
-  Card(start, target, best_matching(start, target)).moves.size
+  found = best_matching(start, target, 10_000_000)
+  expect found.is_complete
+  Card(start, target, found.matching).moves.size
 }
 
 fn moves_for(start: Str, target: Str) -> Int {
