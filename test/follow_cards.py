@@ -1,0 +1,117 @@
+#!/usr/bin/env python3
+"""Runs the built program, and follows each printed card as a pupil would."""
+
+import os
+import re
+import subprocess
+from collections import Counter
+
+HOLES = {"H": 1, "Cl": 1, "Na": 1, "O": 2, "C": 4, "N": 4, "S": 6}
+LABEL = r"[A-Z][a-z]?\d+"
+FAT_TAIL = "C" * 17
+
+# The search has to finish each of these in both directions, with the same number of moves.
+CLASSROOM = [
+    ("2 hydrogen + oxygen", "2 water"),
+    ("nitrogen + 3 hydrogen", "2 ammonia"),
+    ("2 carbon monoxide + oxygen", "2 carbon dioxide"),
+    ("2 [Na] + 2 water", "2 [Na]O + hydrogen"),
+    ("O=S(=O)=O + water", "OS(=O)(=O)O"),
+    ("methane + chlorine", "CCl + hydrogen chloride"),
+    ("2 ammonia + carbon dioxide", "urea + water"),
+    ("3 ethyne", "benzene"),
+    ("octane", "CC(C)CC(C)(C)C"),
+    ("2 octane + 25 oxygen", "16 carbon dioxide + 18 water"),
+    ("glucose", "2 ethanol + 2 carbon dioxide"),
+    ("glucose + 6 oxygen", "6 carbon dioxide + 6 water"),
+    ("sucrose + water", "glucose + fructose"),
+    ("sucrose + water", "4 ethanol + 4 carbon dioxide"),
+    ("sucrose + 12 oxygen", "12 carbon dioxide + 11 water"),
+    ("salicylic acid + CC(=O)OC(C)=O", "aspirin + acetic acid"),
+    ("4 glycine", "NCC(=O)NCC(=O)NCC(=O)NCC(=O)O + 3 water"),
+    ("10 acetic acid + 10 ethanol", "10 ethyl acetate + 10 water"),
+    (f"{FAT_TAIL}C(=O)OCC(OC(=O){FAT_TAIL})COC(=O){FAT_TAIL} + 3 water",
+     f"OCC(O)CO + 3 {FAT_TAIL}C(=O)O"),
+]
+
+# These are too large to finish, and still have to give a card that works.
+TOO_LARGE = [
+    ("20 glucose", "40 ethanol + 40 carbon dioxide"),
+    ("C" * 2000, "octane + 996 ethene"),
+    ("10000 hydrogen + 5000 oxygen", "10000 water"),
+]
+
+
+def rebuild(*arguments):
+    return subprocess.run([os.environ["PROGRAM"], *arguments], capture_output=True, text=True)
+
+
+def card_for(*arguments):
+    done = rebuild(*arguments)
+    assert (done.returncode, done.stderr) == (0, ""), done
+    return done.stdout
+
+
+def element(label):
+    return label.rstrip("0123456789")
+
+
+def read_model(card, heading):
+    """Returns the balls and the sticks that are listed under a heading."""
+    section = card.split(heading + "\n")[1].split("\n\n")[0]
+    contents = " ".join(entry.split("): ")[1] for entry in re.split(r"\n  (?! )", section))
+    sticks = Counter()
+    for a, bond, b in re.findall(f"({LABEL})([-=#])({LABEL})", contents):
+        sticks[frozenset((a, b))] += "-=#".index(bond) + 1
+    return set(re.findall(LABEL, contents)), sticks
+
+
+def shape(balls, sticks):
+    """Describes a model without its labels, by what's within a few bonds of each ball."""
+    colors = {ball: element(ball) for ball in balls}
+    for _ in range(6):
+        around = {ball: [] for ball in balls}
+        for (a, b), count in sticks.items():
+            around[a].append((count, colors[b]))
+            around[b].append((count, colors[a]))
+        colors = {ball: hash((colors[ball], *sorted(around[ball]))) for ball in balls}
+    return Counter(colors.values())
+
+
+def follow(start, target):
+    """Returns the number of moves, and whether the card says that none is shorter."""
+    card = card_for(start, target)
+    balls, sticks = read_model(card, "label the balls:")
+    used = Counter(ball for stick in sticks.elements() for ball in stick)
+    steps = re.findall(rf"\d+\. (Pull|Add) a stick between ({LABEL}) and ({LABEL})\.", card)
+    for verb, a, b in steps:
+        change = 1 if verb == "Add" else -1
+        sticks[frozenset((a, b))] += change
+        assert sticks[frozenset((a, b))] >= 0, card
+        for ball in a, b:
+            used[ball] += change
+            assert ball in balls and used[ball] <= HOLES[element(ball)], card
+
+    assert (balls, +sticks) == read_model(card, "You now have:"), card
+    wanted = read_model(card_for("--effort", "0", target, target), "label the balls:")
+    assert shape(balls, +sticks) == shape(*wanted), card
+
+    moves, saved, old = re.search(
+        r"Moves: (\d+), (?:the same as the old card|which is (\d+) fewer than the old card's (\d+))\.",
+        card).groups()
+    assert int(moves) == len(steps), card
+    assert saved is None or 0 < int(saved) == int(old) - int(moves), card
+    assert card.endswith("It doesn't show how a real reaction goes.\n"), card
+    return len(steps), "No card can take fewer moves." in card
+
+
+for start, target in CLASSROOM:
+    forward, backward = follow(start, target), follow(target, start)
+    assert forward == backward and forward[1], (start, target, forward, backward)
+
+for start, target in TOO_LARGE:
+    assert not follow(start, target)[1], (start, target)
+
+for arguments, exit_code in (("water", "oxygen"), 1), (("H2O", "water"), 2), (("water",), 2):
+    done = rebuild(*arguments)
+    assert (done.returncode, done.stdout) == (exit_code, "") and done.stderr, done
