@@ -76,8 +76,13 @@ test "a mistake in a molecule says which side it's on" {
   expect rebuild(["water", "C#O"]) == 2 and Stdout.out == ""
   expect Log.lines == [
     "rebuild: TARGET: \"C#O\" is neither a known name nor usable SMILES: "
-      + "the oxygen ball has 2 holes, and would need 3",
+      + "the oxygen ball has 2 holes, and would need 3.",
   ]
+}
+
+test "someone who types a formula is told why it's refused" {
+  expect rebuild([each("H2O", "O2", "CO2", "NaCl"), "water"]) == 2
+  expect Log.lines[0].ends_with("A formula such as H2O doesn't give the bonds, so it isn't read.")
 }
 
 test "a wrong answer from the old module gives no card" {

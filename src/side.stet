@@ -21,7 +21,17 @@ pub fn Problem.message(self) -> Text {
     :unknown_name(name) =>
       "no molecule is named \"{name}\". Use SMILES with capital letters, or one of: {names()}"
     :bad_smiles(text, problem) =>
-      "\"{text}\" is neither a known name nor usable SMILES: {problem.message()}"
+      "\"{text}\" is neither a known name nor usable SMILES: {problem.message()}."
+        + formula_hint(text)
+  }
+}
+
+fn formula_hint(text: Str) -> Str {
+  is_like_formula = text.bytes.all(byte => byte.is_letter() or byte.is_digit())
+  if is_like_formula {
+    " A formula such as H2O doesn't give the bonds, so it isn't read."
+  } else {
+    ""
   }
 }
 
