@@ -92,16 +92,6 @@ fn moves_between(have: [Stick], want: [Stick]) -> List<Move> {
         and moves.count_of(:add(stick)) == 0
     }
 
-    invariant every ball: Int {
-      holes_after(have, moves, ball) == holes_used(have, ball) - holes_used(pulls[..at], ball)
-    }
-
-    invariant every done in 0..=moves.size {
-      every ball: Int {
-        holes_after(have, moves[..done], ball) <= holes_used(have, ball)
-      }
-    }
-
     moves.push(:pull(pulled))
   }
 

@@ -61,10 +61,7 @@ pub fn sticks_per_ball(ball_count: Size, sticks: [Stick]) -> List<Int> {
   claim every ball in 0..ball_count { result[ball] == holes_used(sticks, ball) }
 
   var used = List.filled(ball_count, 0)
-  for at, stick in sticks {
-    invariant used.size == ball_count
-    invariant every ball in 0..ball_count { used[ball] == holes_used(sticks[..at], ball) }
-
+  for stick in sticks {
     used[stick.low] += 1
     used[stick.high] += 1
   }

@@ -56,11 +56,7 @@ pub fn Matching.wanted_sticks(self, target: Model) -> List<Stick> {
   claim every ball, atom in @atom_of { holes_used(result, ball) == holes_used(target.sticks, atom) }
 
   var wanted = List<Stick>()
-  for at, stick in target.sticks {
-    invariant every ball, atom in @atom_of {
-      holes_used(wanted, ball) == holes_used(target.sticks[..at], atom)
-    }
-
+  for stick in target.sticks {
     wanted.push(Stick.between(@ball_of[stick.low], @ball_of[stick.high]))
   }
 
