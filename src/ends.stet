@@ -35,6 +35,8 @@ pub fn of_hub(frame: Frame, anchors: Anchors, hub: Size) -> List<End> {
 // The half sticks that matching two hubs is sure to keep, and those that depend on later choices.
 pub data Gain { sure: Int = 0, hoped: Int = 0 }
 
+pub fn Gain.total(self) -> Int { @sure + @hoped }
+
 pub fn gain(ours: [End], theirs: [End]) -> Gain {
   var shared = Gain {}, i = 0, j = 0
   while i < ours.size and j < theirs.size {

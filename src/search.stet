@@ -61,7 +61,7 @@ fn Search.explore(edit self, banked: Int) {
   ruled_out_before = @ruled_out.map(hubs => hubs.size)
   while @pay_for_proposal() and @propose() is some(pairs) {
     @keep_if_best(pairs)
-    limit = (banked + pairs.sum(pair => pair.gain.sure + pair.gain.hoped)) / 2
+    limit = (banked + pairs.sum(pair => pair.gain.total())) / 2
     if limit <= @best_kept { break }
 
     pair = @pair_to_try(pairs)
@@ -110,19 +110,12 @@ fn Search.propose(self) -> List<Pair>? {
 
     // A pair that's ruled out costs more than any whole assignment without one.
     max_gain = 2 * element.holes
+    ruled_out_cost = max_gain * ours.size + 1
     var costs = List<u32>()
     for row, hub in ours {
       for column, other in theirs {
-        gain = ends.gain(our_ends[row], their_ends[column])
-        costs.push(
-          u32(
-            if @ruled_out[hub].has(other) {
-              max_gain * ours.size + 1
-            } else {
-              max_gain - gain.sure - gain.hoped
-            }
-          )
-        )
+        gain = ends.gain(our_ends[row], their_ends[column]).total()
+        costs.push(u32(if @ruled_out[hub].has(other) { ruled_out_cost } else { max_gain - gain }))
       }
     }
 
@@ -155,16 +148,13 @@ fn Search.keep_if_best(edit self, pairs: [Pair]) {
   }
 }
 
-// Growing outward from what's matched shows a bad choice soonest.
 fn Search.pair_to_try(self, pairs: [Pair]) -> Pair {
-  pairs
-      .filter(pair => pair.gain.hoped > 0)
-      .max_by(
-        pair => (
-          @start.hubs[pair.ours].links.count(link => @start_anchors[link.hub] is not none),
-          pair.gain.hoped,
-          pair.gain.sure,
-        )
-      )
-    else panic("a proposal with only sure gains reaches its limit")
+  uncertain = pairs.filter(pair => pair.gain.hoped > 0)
+  uncertain.max_by(pair => @priority(pair)) else panic("only hoped gains can miss the limit")
+}
+
+// Growing outward from what's matched shows a bad choice soonest.
+fn Search.priority(self, pair: Pair) -> (Int, Int, Int) {
+  links = @start.hubs[pair.ours].links
+  (links.count(link => @start_anchors[link.hub] is not none), pair.gain.hoped, pair.gain.sure)
 }
