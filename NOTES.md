@@ -17,3 +17,16 @@
 5. If the two sides don't use the same balls, I'm told which differ, and I get no card.
 6. A card only says that no shorter one exists if that's so.
 7. A card never claims to show how the real reaction happens.
+
+## Other rules that a user would notice
+- Every pull comes before any add.
+- A model may have empty holes. A molecule that needs more holes than its balls have is refused, so
+  carbon monoxide is built with a double bond.
+- A card is about which balls are joined. It doesn't tell mirror images, or cis and trans, apart.
+- Balls are numbered within their element in the order written. Each molecule's unwritten hydrogens
+  come after its written atoms.
+- Names ignore case and extra spaces. SMILES is case-sensitive.
+- The same arguments always give the same card.
+- The old card's moves depend on the order that the molecules and their atoms are written in.
+- The number of molecules has no limit but memory. With thousands of them the search may stop
+  before it has begun, and the card may be the old one.
