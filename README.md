@@ -57,9 +57,10 @@ old module's matching is wrong or the card can't be written.
 It's a branch and bound that skips interchangeable atoms. Classroom rebuilds, such as burning
 sucrose or splitting a fat, finish in a fraction of a second with the fewest moves. On a harder one
 it stops after a few seconds, prints the best card so far, and says that there may be a shorter one.
-`--effort` is 100 by default, and more searches longer:
+`--effort` is 100 by default. More searches longer, though a lesson that repeats one rebuild many
+times is better printed for a single copy:
 
-    tmp/main --effort 500 "6 glucose" "12 ethanol + 12 carbon dioxide"
+    tmp/main --effort 500 "glucose" "2 ethanol + 2 carbon dioxide"
 
 ## What's proved
 These hold for the moves of every card, new or old, whatever Python returns:
