@@ -17,3 +17,10 @@ test "every ball has room for its usual sticks" {
   element = each(Element.all)
   expect 1 <= element.valence <= element.holes
 }
+
+// The table in README.md. The proofs take the holes from `Element`, so they can't check it.
+test "each ball has the holes that the README gives it" {
+  rows = [(1, "H F Cl Br I Na K"), (2, "O Mg Ca"), (4, "C N"), (5, "P"), (6, "S")]
+  listed = rows.flat_map(((holes, symbols)) => symbols.words().map(symbol => "{symbol} {holes}"))
+  expect Element.all.map(element => "{element.symbol} {element.holes}").sorted() == listed.sorted()
+}

@@ -16,6 +16,26 @@ test "hydrogens fill each atom's usual valence" {
   expect sticks_of("O=P(F)F") == "O0-P1 O0-P1 P1-F2 P1-F3 P1-H4"
 }
 
+// Each list has the hydrogens for no other sticks, for one, and so on, until the ball is too full.
+test "every atom gets SMILES' number of hydrogens, as far as its ball has holes" {
+  (symbol, hydrogens) = each<(Str, List<Int>)>(
+    ("C", [4, 3, 2, 1, 0]),
+    ("N", [3, 2, 1, 0]),
+    ("O", [2, 1, 0]),
+    ("P", [3, 2, 1, 0, 1, 0]),
+    ("S", [2, 1, 0, 1, 0, 1, 0]),
+    ("F", [1, 0]),
+    ("Cl", [1, 0]),
+    ("Br", [1, 0]),
+    ("I", [1, 0]),
+  )
+  for sticks, expected in hydrogens {
+    expect parse(symbol + "(F)".repeat(sticks)).balls.count(ball => ball == :hydrogen) == expected
+  }
+
+  expect parse(symbol + "(F)".repeat(hydrogens.size)) fails :too_few_holes(_, _)
+}
+
 test "an atom in brackets gets just the hydrogens that it states" {
   expect sticks_of("[H][H]") == "H0-H1"
   expect sticks_of("[C]=O") == "C0-O1 C0-O1"
