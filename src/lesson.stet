@@ -18,8 +18,13 @@ pub fn Lesson.plan(start: Model, target: Model, max_work: Size) -> Lesson {
     result.old_card.start == start and result.old_card.target == target
   }
 
+  // The old card has Python's own matching, for these two models.
   claim if succeeds {
     last OldModule.match_atoms returned atom_of and result.old_card.matching.atom_of == atom_of
+  }
+
+  claim before OldModule.match_atoms(from, to) {
+    old_module.describes(from, start) and old_module.describes(to, target)
   }
 
   old_card = Card(start, target, old_module.checked_matching(start, target))

@@ -16,6 +16,14 @@ pub port OldModule {
 pub data DifferentParts { mismatches: List<Mismatch> }
 pub data WrongMatching {}
 
+// Whether `sent` has each ball's symbol and each stick, so that a double bond is in it twice.
+pub spec fn describes(sent: OldModel, model: Model) -> Bool {
+  sent.elements.size == model.balls.size
+    and sent.sticks.size == model.sticks.size
+    and every at, ball in model.balls { sent.elements[at] == ball.symbol }
+    and every at, stick in model.sticks { sent.sticks[at] == (stick.low, stick.high) }
+}
+
 // Runs the parts check, and then the old matching. Nothing is proved about the Python, so its
 // matching is checked here.
 pub fn checked_matching(start: Model, target: Model) -> Matching {
@@ -24,6 +32,7 @@ pub fn checked_matching(start: Model, target: Model) -> Matching {
     last OldModule.match_atoms returned atom_of and result.atom_of == atom_of
   }
 
+  claim before OldModule.match_atoms(from, to) { describes(from, start) and describes(to, target) }
   claim before OldModule.match_atoms(_, _) {
     last OldModule.check_parts returned mismatches and mismatches.is_empty()
   }
@@ -39,6 +48,8 @@ pub fn checked_matching(start: Model, target: Model) -> Matching {
 }
 
 fn to_old(model: Model) -> OldModel {
+  claim describes(result, model)
+
   OldModel {
     elements: model.balls.map(ball => "{ball.symbol}"),
     sticks: model.sticks.map(stick => (stick.low, stick.high)),

@@ -1,3 +1,5 @@
+import random
+import ./plain
 import ./side
 
 fn atoms_for(start: Str, target: Str) -> List<Size> {
@@ -6,6 +8,20 @@ fn atoms_for(start: Str, target: Str) -> List<Size> {
 
 test "Python matches atoms by their neighbors" {
   expect atoms_for("CCO", "OCC") == [2, 1, 0, 6, 7, 8, 4, 5, 3]
+}
+
+test "Python tells a multiple bond from a single one" {
+  expect atoms_for("[C][C] + [C]=[C] + [C]#[C]", "[C]#[C] + [C][C] + [C]=[C]") == [2, 3, 4, 5, 0, 1]
+}
+
+test "Python's matching follows the old rule, for the models that were asked for" {
+  parts = side.parse(each("8 [C]", "acetic acid", "urea + [S] + [P]", "2 CCl + O=O")).model.balls
+  var rng = random.new(4)
+  for _ in 0..100 {
+    start = plain.random_model(parts, edit rng)
+    target = plain.random_model(parts, edit rng)
+    expect checked_matching(start, target).atom_of == plain.neighbor_matching(start, target)
+  }
 }
 
 test "Python reports the parts that differ" {

@@ -31,6 +31,41 @@ fn fewest_from(
   fewest
 }
 
+// The old module's rule. Each ball in turn takes the free atom of its element that keeps the most
+// sticks to earlier balls. A tie goes to the atom whose neighbors are most alike, then to the
+// first.
+pub fn neighbor_matching(start: Model, target: Model) -> List<Size> {
+  have = bond_table(start)
+  want = bond_table(target)
+  var atom_of = List<Size>()
+  for ball, element in start.balls {
+    var choices = List<(Int, Int, Size)>()
+    for atom, its_element in target.balls {
+      if its_element != element or atom_of.has(atom) { continue }
+      var kept = 0
+      for other, other_atom in atom_of { kept += min(have[ball][other], want[atom][other_atom]) }
+      unlike = Element.all.sum(far => {
+        (sticks_to(far, start, have[ball]) - sticks_to(far, target, want[atom])).abs()
+      })
+
+      choices.push((-kept, unlike, atom))
+    }
+
+    atom_of.push(choices.sorted()[0].2)
+  }
+
+  atom_of
+}
+
+fn sticks_to(element: Element, model: Model, bonds: [Int]) -> Int {
+  var total = 0
+  for far, sticks in bonds {
+    if model.balls[far] == element { total += sticks }
+  }
+
+  total
+}
+
 fn bond_table(model: Model) -> List<List<Int>> {
   var bonds = List.filled(model.balls.size, List.filled(model.balls.size, 0))
   for stick in model.sticks {
