@@ -51,7 +51,7 @@ read, so `CO` is methanol, and the card shows each molecule's formula for you to
 | 6 | S |
 
 The exit code is 1 if the sides have different balls, 2 for a mistake in the arguments, and 3 if the
-old module's matching is wrong or the card can't be written.
+old module's parts check or matching is wrong, or the card can't be written.
 
 ## The search
 It's a branch and bound that skips interchangeable atoms. Classroom rebuilds, such as burning

@@ -6,7 +6,7 @@ import io
 import system
 import ./layout
 import ./lesson { Lesson }
-import ./old_module { DifferentParts, WrongMatching }
+import ./old_module { DifferentParts, WrongMatching, WrongPartsCheck }
 import ./side { Side }
 
 const work_per_effort = 1_000_000
@@ -51,6 +51,10 @@ fn run(options: Options) {
   lesson = Lesson.plan(start.model, target.model, options.effort * work_per_effort) catch e {
     fail match e {
       DifferentParts(parts) => Failure { trouble: :different_parts, message: describe(parts) }
+      WrongPartsCheck(_) => Failure {
+        trouble: :no_card,
+        message: "the old module's parts check is wrong",
+      }
       WrongMatching(_) => Failure {
         trouble: :no_card,
         message: "the old module's matching is wrong",

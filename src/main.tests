@@ -1,5 +1,6 @@
 import system { FakeEnv, FakeLog, FakeStdout }
 import ./old_module { OldModule }
+import ./parts { Mismatch }
 
 with Env = FakeEnv.new(), Log = FakeLog.new(), Stdout, Console = FakeStdout.new()
 
@@ -88,4 +89,10 @@ test "someone who types a formula is told why it's refused" {
 test "a wrong answer from the old module gives no card" {
   OldModule.match_atoms.answer_next([1, 0, 2])
   expect rebuild(["water", "water"]) == 3 and Stdout.out == ""
+}
+
+test "sides with the same balls aren't told that they differ, even if the old module says so" {
+  OldModule.check_parts.answer_next([Mismatch { element: "H", in_start: 2, in_target: 1 }])
+  expect rebuild(["water", "water"]) == 3 and Stdout.out == ""
+  expect Log.lines == ["rebuild: the old module's parts check is wrong"]
 }

@@ -11,6 +11,9 @@ pub type Matching { pub readonly atom_of: List<Size>, pub readonly ball_of: List
 // Returns none unless `atom_of` has each of its own positions once.
 pub fn Matching.of(atom_of: [Size]) -> Matching? {
   claim if result is some(matching) { matching.atom_of == atom_of }
+  claim every right: Matching {
+    if right.atom_of == atom_of { result is not none }
+  }
 
   var ball_of = List<Size>.filled(atom_of.size, 0)
   for ball, atom in atom_of {

@@ -1,12 +1,10 @@
 // Calls the old Python module, legacy/kit_cards.py, through the glue in old_module.py.
 import ./kit { Model }
 import ./matching { Matching }
+import ./parts { Mismatch }
 
 // A model as the old module takes it: a symbol for each atom, and two atoms for each stick.
 pub data OldModel { elements: List<Text>, sticks: List<(Size, Size)> }
-
-// An element that the two sides have different numbers of.
-pub data Mismatch { element: Text, in_start: Size, in_target: Size }
 
 pub port OldModule {
   check_parts(start: [Text], target: [Text]) readonly -> List<Mismatch>
@@ -14,6 +12,7 @@ pub port OldModule {
 }
 
 pub data DifferentParts { mismatches: List<Mismatch> }
+pub data WrongPartsCheck {}
 pub data WrongMatching {}
 
 // Whether `sent` has each ball's symbol and each stick, so that a double bond is in it twice.
@@ -24,8 +23,8 @@ pub spec fn describes(sent: OldModel, model: Model) -> Bool {
     and every at, stick in model.sticks { sent.sticks[at] == (stick.low, stick.high) }
 }
 
-// Runs the parts check, and then the old matching. Nothing is proved about the Python, so its
-// matching is checked here.
+// Runs the parts check, and then the old matching. Nothing is proved about the Python, so both
+// of its answers are checked here.
 pub fn checked_matching(start: Model, target: Model) -> Matching {
   claim if succeeds { result.fits(start, target) }
   claim if succeeds {
@@ -37,9 +36,28 @@ pub fn checked_matching(start: Model, target: Model) -> Matching {
     last OldModule.check_parts returned mismatches and mismatches.is_empty()
   }
 
+  // Only sides with the same balls get past the parts check, and only others are told they differ.
+  claim if succeeds { parts.are_same(start, target) }
+  claim if fails DifferentParts(found) {
+    not parts.are_same(start, target) and parts.are_listed(found.mismatches, start, target)
+  }
+
+  // Python is only blamed for an answer that's wrong.
+  claim if fails WrongPartsCheck(_) {
+    last OldModule.check_parts returned mismatches
+      and mismatches != parts.differences(start, target)
+  }
+
+  claim if fails WrongMatching(_) {
+    parts.are_same(start, target)
+      and last OldModule.match_atoms returned atom_of
+      and every right: Matching { right.atom_of != atom_of or not right.fits(start, target) }
+  }
+
   old_start = to_old(start)
   old_target = to_old(target)
   mismatches = OldModule.check_parts(old_start.elements, old_target.elements)
+  if mismatches != parts.differences(start, target) { fail WrongPartsCheck {} }
   if not mismatches.is_empty() { fail DifferentParts { mismatches } }
 
   found = Matching.of(OldModule.match_atoms(old_start, old_target)) else fail WrongMatching {}

@@ -1,4 +1,5 @@
 import random
+import ./kit { Element }
 import ./plain
 import ./side
 
@@ -37,6 +38,30 @@ test "a matching that repeats, drops, invents or changes an atom is refused" {
 
 test "different parts are refused even if the parts check passes them" {
   OldModule.check_parts.answer_next([])
-  OldModule.match_atoms.answer_next([0, 1])
-  expect atoms_for("hydrogen", "oxygen") fails WrongMatching {}
+  expect atoms_for("hydrogen", "oxygen") fails WrongPartsCheck {}
+  expect OldModule.match_atoms never called
+}
+
+test "a parts check that drops, invents, repeats or miscounts a difference is refused" {
+  hydrogen = Mismatch { element: "H", in_start: 4, in_target: 2 }
+  oxygen = Mismatch { element: "O", in_start: 0, in_target: 2 }
+  OldModule.check_parts.answer_next(
+    each<List<Mismatch>>(
+      [hydrogen],
+      [Mismatch { element: "C", in_start: 1, in_target: 1 }, hydrogen, oxygen],
+      [hydrogen, oxygen, oxygen],
+      [Mismatch { element: "H", in_start: 2, in_target: 4 }, oxygen],
+    )
+  )
+  expect atoms_for("methane", "OC=O") fails WrongPartsCheck {}
+}
+
+test "Python's parts check is right for any balls" (start: List<Element>, target: List<Element>) {
+  (from, to) = (Model.of(start, []), Model.of(target, []))
+  expect checked_matching(from, Model.of(start.reversed(), [])) succeeds
+  if start.sorted_by(ball => Int(ball)) == target.sorted_by(ball => Int(ball)) {
+    expect checked_matching(from, to) succeeds
+  } else {
+    expect checked_matching(from, to) fails DifferentParts { .. }
+  }
 }
