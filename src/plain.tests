@@ -31,6 +31,23 @@ fn fewest_from(
   fewest
 }
 
+// Lists every way to give each of `ours` its own one of `theirs`, of the same element.
+pub fn pairings(ours: [Element], theirs: [Element]) -> List<List<Size>> {
+  var found: List<List<Size>> = [[]]
+  for element in ours {
+    var longer = List<List<Size>>()
+    for pairing in found {
+      for at, other in theirs {
+        if other == element and not pairing.has(at) { longer.push(pairing + [at]) }
+      }
+    }
+
+    found = longer
+  }
+
+  found
+}
+
 // The old module's rule. Each ball in turn takes the free atom of its element that keeps the most
 // sticks to earlier balls. A tie goes to the atom whose neighbors are most alike, then to the
 // first.

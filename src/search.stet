@@ -108,14 +108,17 @@ fn Search.propose(self) -> List<Pair>? {
     our_ends = ours.map(hub => ends.of_hub(@start, @start_anchors, hub))
     their_ends = theirs.map(hub => ends.of_hub(@target, @target_anchors, hub))
 
-    // A pair that's ruled out costs more than any whole assignment without one.
-    max_gain = 2 * element.holes
-    ruled_out_cost = max_gain * ours.size + 1
     var costs = List<u32>()
     for row, hub in ours {
       for column, other in theirs {
         gain = ends.gain(our_ends[row], their_ends[column]).total()
-        costs.push(u32(if @ruled_out[hub].has(other) { ruled_out_cost } else { max_gain - gain }))
+        costs.push(
+          if @ruled_out[hub].has(other) {
+            ruled_out_cost(element, ours.size)
+          } else {
+            cost(element, gain)
+          }
+        )
       }
     }
 
@@ -131,6 +134,19 @@ fn Search.propose(self) -> List<Pair>? {
   }
 
   pairs
+}
+
+fn max_gain(element: Element) -> Int { 2 * element.holes }
+
+fn cost(element: Element, gain: Size) -> u32 { u32(max_gain(element) - gain) }
+
+fn ruled_out_cost(element: Element, hubs: Size) -> u32 { u32(max_gain(element) * hubs + 1) }
+
+// One pair that's ruled out costs more than a whole assignment without any. So if the cheapest
+// assignment has such a pair, they all do, and `propose` is right to give up.
+pub proof fn allowed_assignments_are_cheaper(element: Element, gains: List<Size>) {
+  require every gain in gains { gain <= max_gain(element) }
+  claim gains.sum(gain => cost(element, gain)) < ruled_out_cost(element, gains.size)
 }
 
 fn unmatched(of: Frame, anchors: Anchors, element: Element) -> List<Size> {

@@ -81,3 +81,66 @@ test "rings and chains, whose hubs all look alike from close up" {
   target = side.parse(shapes[each(0..shapes.size)]).model
   expect moves(start, target) == plain.fewest_moves(start, target)
 }
+
+fn hub_pairings(search: Search) -> List<List<Size>> {
+  plain.pairings(
+    search.start.hubs.map(hub => hub.element),
+    search.target.hubs.map(hub => hub.element),
+  )
+}
+
+// A wrong proposal seldom shows in a small search's answer, since an earlier one has often found
+// the best matching already. So this stops a search partway, with any pairs ruled out.
+test "a proposal is the best that's allowed, and no allowed matching beats its limit" {
+  parts =
+    side.parse(each("5 [C]", "4 [C] + 2 [O] + 6 [H]", "3 [N] + 2 [S] + 4 [F] + 3 [H]")).model.balls
+  var rng = random.new(5), proposed = 0, given_up = 0
+  for _ in 0..200 {
+    start = Frame.of(plain.random_model(parts, edit rng))
+    target = Frame.of(plain.random_model(parts, edit rng))
+    var search = Search.new(start, target, 0)
+    var allowed = hub_pairings(search), banked = 0
+    path = copy allowed[rng.below(allowed.size)]
+    for hub in 0..rng.below(3) {
+      banked += gain_of(search, hub, path[hub]).sure
+      search.start_anchors[hub] = path[hub]
+      search.target_anchors[path[hub]] = path[hub]
+      allowed.retain(partners => partners[hub] == path[hub])
+    }
+
+    free = start.hub_numbers().filter(hub => search.start_anchors[hub] is none)
+    for _ in 0..rng.below(20) {
+      hub = free[rng.below(free.size)]
+      other = rng.below(target.hubs.size)
+      search.ruled_out[hub].push(other)
+      allowed.retain(partners => partners[hub] != other)
+    }
+
+    pairs = search.propose() else {
+      expect allowed.is_empty()
+      given_up += 1
+      continue
+    }
+
+    proposed += 1
+    total = pairs.sum(pair => pair.gain.total())
+    expect pairs.map(pair => pair.ours).sorted() == free
+    expect allowed.any(partners => pairs.all(pair => partners[pair.ours] == pair.theirs))
+    expect allowed
+        .map(partners => free.sum(hub => gain_of(search, hub, partners[hub]).total()))
+        .max()
+      == total
+    expect allowed.all(
+      partners => frame.kept_sticks(start, target, partners) <= (banked + total) / 2
+    )
+  }
+
+  expect proposed > 50 and given_up > 5
+}
+
+fn gain_of(search: Search, ours: Size, theirs: Size) -> Gain {
+  ends.gain(
+    ends.of_hub(search.start, search.start_anchors, ours),
+    ends.of_hub(search.target, search.target_anchors, theirs),
+  )
+}
