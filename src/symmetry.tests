@@ -1,3 +1,5 @@
+import random
+import ./plain
 import ./side
 
 fn like(text: Str, hub: Size, matched: [Size] = []) -> List<Size> {
@@ -28,4 +30,44 @@ test "hubs with the same neighbors can still differ" {
   expect like("C1CC1 + C1CCC1", 0) == [0, 1, 2]
   expect like("FCCCCCl", 1) == [1]
   expect like("[C]=[C] + [C][C]", 0) == [0, 1]
+}
+
+// Whether moving each hub to its place in `moved` leaves the frame as it was.
+fn is_symmetry(frame: Frame, moved: [Size]) -> Bool {
+  frame.hub_numbers().all(at => {
+    (hub, image) = (frame.hubs[at], frame.hubs[moved[at]])
+    hub.links.map(link => (moved[link.hub], link.sticks)).sorted()
+        == image.links.map(link => (link.hub, link.sticks)).sorted()
+      and hub.caps.map(cap => Int(frame.balls[cap])).sorted()
+        == image.caps.map(cap => Int(frame.balls[cap])).sorted()
+  })
+}
+
+test "hubs that are called interchangeable can trade places while the matched ones stay put" {
+  (piece, copies) = each(
+    ("6 [C]", 1),
+    ("3 [C]", 2),
+    ("2 [C] + [H] + [F]", 3),
+    ("[C] + [N] + [O] + [H]", 3),
+    ("2 [C] + [N] + [O] + 2 [H]", 2),
+  )
+  parts = side.parse(piece).model.balls
+  var rng = random.new(6), skipped = 0
+  for _ in 0..60 {
+    whole = Frame.of(plain.repeated_model(parts, copies, edit rng))
+    hubs = whole.hub_numbers()
+    anchors = hubs.map(hub => if rng.below(5) == 0 { some(hub) } else { none })
+    elements = whole.hubs.map(hub => hub.element)
+    symmetries = plain.pairings(elements, elements).filter(moved => {
+      hubs.all(hub => anchors[hub] is none or moved[hub] == hub) and is_symmetry(whole, moved)
+    })
+
+    for hub in hubs.filter(hub => anchors[hub] is none) {
+      found = interchangeable(whole, anchors, hub)
+      expect found.has(hub) and found.all(other => symmetries.any(moved => moved[hub] == other))
+      skipped += found.size - 1
+    }
+  }
+
+  expect skipped > 50
 }
