@@ -25,6 +25,8 @@
 - A card is about which balls are joined. It doesn't tell mirror images, or cis and trans, apart.
 - Balls are numbered within their element in the order written. Each molecule's unwritten hydrogens
   come after its written atoms.
+- Glucose and fructose are built as rings of six and five atoms. In aspirin and salicylic acid, the
+  two ring carbons that carry groups are joined by one stick.
 - Names ignore case and extra spaces. SMILES is case-sensitive.
 - The same arguments always give the same card.
 - The old card's moves depend on the order that the molecules and their atoms are written in.

@@ -4,11 +4,14 @@
 import os
 import re
 import subprocess
+import sys
 from collections import Counter
 
-HOLES = {"H": 1, "Cl": 1, "Na": 1, "O": 2, "C": 4, "N": 4, "S": 6}
+sys.dont_write_bytecode = True
+
+from textbook import FAT, FAT_TAIL, HOLES, NAMED, are_alike, element, molecule
+
 LABEL = r"[A-Z][a-z]?\d+"
-FAT_TAIL = "C" * 17
 
 # The search has to finish each of these in both directions, with the same number of moves.
 CLASSROOM = [
@@ -30,8 +33,11 @@ CLASSROOM = [
     ("salicylic acid + CC(=O)OC(C)=O", "aspirin + acetic acid"),
     ("4 glycine", "NCC(=O)NCC(=O)NCC(=O)NCC(=O)O + 3 water"),
     ("10 acetic acid + 10 ethanol", "10 ethyl acetate + 10 water"),
-    (f"{FAT_TAIL}C(=O)OCC(OC(=O){FAT_TAIL})COC(=O){FAT_TAIL} + 3 water",
-     f"OCC(O)CO + 3 {FAT_TAIL}C(=O)O"),
+    (f"{FAT} + 3 water", f"OCC(O)CO + 3 {FAT_TAIL}C(=O)O"),
+    ("CBr + [Mg]", "C[Mg]Br"),
+    ("CBr + [K]I", "CI + [K]Br"),
+    ("[Ca]=O + water", "O[Ca]O"),
+    ("FP(F)F + FF", "FP(F)(F)(F)F"),
 ]
 
 # These are too large to finish, and still have to give a card that works.
@@ -52,36 +58,36 @@ def card_for(*arguments):
     return done.stdout
 
 
-def element(label):
-    return label.rstrip("0123456789")
+def names_in(side):
+    terms = [re.fullmatch(r"(?:(\d+) )?(.+)", term).groups() for term in side.split(" + ")]
+    return [name for count, name in terms for _ in range(int(count or 1))]
 
 
-def read_model(card, heading):
-    """Returns the balls and the sticks that are listed under a heading."""
+def read_model(card, heading, side):
+    """Returns the balls and the sticks under a heading, which has to show the side's molecules."""
     section = card.split(heading + "\n")[1].split("\n\n")[0]
-    contents = " ".join(entry.split("): ")[1] for entry in re.split(r"\n  (?! )", section))
-    sticks = Counter()
-    for a, bond, b in re.findall(f"({LABEL})([-=#])({LABEL})", contents):
-        sticks[frozenset((a, b))] += "-=#".index(bond) + 1
-    return set(re.findall(LABEL, contents)), sticks
+    balls, sticks = set(), Counter()
+    for name, entry in zip(names_in(side), re.split(r"\n  (?! )", section), strict=True):
+        title, formula, contents = re.fullmatch(
+            r"(.+) \((\w+)\): (.+)", " ".join(entry.split())).groups()
+        shown = {ball: Counter() for ball in re.findall(LABEL, contents)}
+        for a, bond, b in re.findall(f"({LABEL})([-=#])({LABEL})", contents):
+            assert b not in shown[a], entry
+            shown[a][b] = shown[b][a] = sticks[frozenset((a, b))] = "-=#".index(bond) + 1
 
+        assert title == name and are_alike(molecule(name), shown), entry
+        counts = {symbol: int(n or 1) for symbol, n in re.findall(r"([A-Z][a-z]?)(\d*)", formula)}
+        assert counts == Counter(map(element, shown)), entry
+        assert balls.isdisjoint(shown), entry
+        balls.update(shown)
 
-def shape(balls, sticks):
-    """Describes a model without its labels, by what's within a few bonds of each ball."""
-    colors = {ball: element(ball) for ball in balls}
-    for _ in range(6):
-        around = {ball: [] for ball in balls}
-        for (a, b), count in sticks.items():
-            around[a].append((count, colors[b]))
-            around[b].append((count, colors[a]))
-        colors = {ball: hash((colors[ball], *sorted(around[ball]))) for ball in balls}
-    return Counter(colors.values())
+    return balls, sticks
 
 
 def follow(start, target):
     """Returns the number of moves, and whether the card says that none is shorter."""
     card = card_for(start, target)
-    balls, sticks = read_model(card, "label the balls:")
+    balls, sticks = read_model(card, "label the balls:", start)
     used = Counter(ball for stick in sticks.elements() for ball in stick)
     steps = re.findall(rf"\d+\. (Pull|Add) a stick between ({LABEL}) and ({LABEL})\.", card)
     for verb, a, b in steps:
@@ -92,9 +98,7 @@ def follow(start, target):
             used[ball] += change
             assert ball in balls and used[ball] <= HOLES[element(ball)], card
 
-    assert (balls, +sticks) == read_model(card, "You now have:"), card
-    wanted = read_model(card_for("--effort", "0", target, target), "label the balls:")
-    assert shape(balls, +sticks) == shape(*wanted), card
+    assert (balls, +sticks) == read_model(card, "You now have:", target), card
 
     moves, saved, old = re.search(
         r"Moves: (\d+), (?:the same as the old card|which is (\d+) fewer than the old card's (\d+))\.",
@@ -111,6 +115,14 @@ for start, target in CLASSROOM:
 
 for start, target in TOO_LARGE:
     assert not follow(start, target)[1], (start, target)
+
+# The program lists its names when it's given one that it doesn't know.
+known = rebuild("unobtainium", "water").stderr.split("or one of: ")[1].strip().split(", ")
+assert known == sorted(NAMED), known
+for name in NAMED:
+    assert follow(name, name) == (0, True), name
+    for other in NAMED:
+        assert are_alike(molecule(name), molecule(other)) == (name == other), (name, other)
 
 for arguments, exit_code in (("water", "oxygen"), 1), (("H2O", "water"), 2), (("water",), 2):
     done = rebuild(*arguments)
