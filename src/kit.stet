@@ -35,6 +35,35 @@ pub spec fn holes_used(sticks: [Stick], ball: Int) -> Int {
   sticks.count(stick => stick.low == ball or stick.high == ball)
 }
 
+// All the sticks between two balls. A double bond has the order 2.
+pub data Bond { stick: Stick, order: Size }
+
+// How many sticks `bonds` has between the same two balls as `stick`.
+pub spec fn order_in(bonds: [Bond], stick: Stick) -> Int {
+  bonds.sum(bond => if bond.stick == stick { bond.order } else { 0 })
+}
+
+// Gathers the sticks into bonds, in the order of their balls.
+pub fn bonds_of(sticks: [Stick]) -> List<Bond> {
+  claim every stick: Stick { order_in(result, stick) == sticks.count_of(stick) }
+  claim every bond in result { bond.order > 0 and sticks.has(bond.stick) }
+
+  sorted = sticks.sorted()
+  var bonds = List<Bond>()
+  for at, next in sorted {
+    invariant every stick: Stick { order_in(bonds, stick) == sorted[..at].count_of(stick) }
+    invariant every bond in bonds { bond.order > 0 and sorted.has(bond.stick) }
+
+    if bonds.last()?.stick == next {
+      bonds[bonds.size - 1].order += 1
+    } else {
+      bonds.push(Bond { stick: next, order: 1 })
+    }
+  }
+
+  bonds
+}
+
 // One or more molecules. A double bond is the same stick twice.
 pub type Model { pub readonly balls: List<Element> = [], pub readonly sticks: List<Stick> = [] }
   claim every stick in @sticks { stick.high < @balls.size }

@@ -24,3 +24,9 @@ test "each ball has the holes that the README gives it" {
   listed = rows.flat_map(((holes, symbols)) => symbols.words().map(symbol => "{symbol} {holes}"))
   expect Element.all.map(element => "{element.symbol} {element.holes}").sorted() == listed.sorted()
 }
+
+test "the sticks between two balls make one bond, wherever they're listed" {
+  (near, far) = (Stick.between(0, 1), Stick.between(1, 2))
+  expect bonds_of([far, near, far])
+    == [Bond { stick: near, order: 1 }, Bond { stick: far, order: 2 }]
+}

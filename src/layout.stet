@@ -55,12 +55,9 @@ fn parts(start: Model, target: Model) -> List<Text> {
 
 // Gives each molecule a line, such as "water (H2O): O1-H1 O1-H2".
 fn molecules(shown: Side, labels: [Text]) -> List<Text> {
-  sticks = shown.model.sticks.sorted()
   shown.molecules.flat_map(molecule => {
-    from = sticks.partition_point(stick => stick.low < molecule.first)
-    to = sticks.partition_point(stick => stick.low < molecule.end)
-    bonds = sticks[from..to].chunks_by(stick => stick).map(bond => {
-      "{labels[bond[0].low]}{bond_symbol(bond.size)}{labels[bond[0].high]}"
+    bonds = molecule.bonds.map(bond => {
+      "{labels[bond.stick.low]}{bond_symbol(bond.order)}{labels[bond.stick.high]}"
     })
 
     formula = side.formula(shown.model.balls[molecule.first..molecule.end])

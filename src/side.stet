@@ -1,12 +1,33 @@
 // One side of a rebuild, such as "methane + 2 O=O".
 import ./catalog { Known }
-import ./kit { Element, Model, Stick }
+import ./kit { Bond, Element, Model, Stick, order_in }
 import ./smiles
 
 // A molecule has the balls from `first` up to `end` of its side's model.
-pub data Molecule { name: Text, first: Size, end: Size }
+pub data Molecule { name: Text, first: Size, end: Size, bonds: List<Bond> }
 
-pub data Side { title: Text, molecules: List<Molecule>, model: Model }
+// Whether it has some of a model's `ball_count` balls, and its bonds only join its own.
+pub spec fn Molecule.is_within(self, ball_count: Int) -> Bool {
+  @first < @end <= ball_count
+    and every bond in @bonds { @first <= bond.stick.low and bond.stick.high < @end }
+}
+
+// How many sticks the molecules' bonds have between the same two balls as `stick`.
+pub spec fn sticks_in(molecules: [Molecule], stick: Stick) -> Int {
+  molecules.sum(molecule => order_in(molecule.bonds, stick))
+}
+
+pub type Side {
+  pub readonly title: Text,
+  pub readonly molecules: List<Molecule>,
+  pub readonly model: Model,
+}
+  claim every molecule in @molecules { molecule.is_within(@model.balls.size) }
+
+  // The card shows the molecules' bonds and is planned from the model's sticks, so they must agree.
+  claim every stick: Stick {
+    sticks_in(@molecules, stick) == @model.sticks.count_of(stick)
+  }
 
 pub type Problem =
   | missing_molecule
@@ -37,7 +58,7 @@ fn formula_hint(text: Str) -> Str {
 
 fn names() -> Text { Known.all.map(known => known.title).join(", ") }
 
-type Term { count: Size, name: Text, model: Model }
+type Term { count: Size, name: Text, model: Model } where model.balls.size > 0
 
 pub fn parse(text: Str) -> Side {
   var terms = List<Term>()
@@ -45,14 +66,18 @@ pub fn parse(text: Str) -> Side {
 
   var balls = List<Element>(), sticks = List<Stick>(), molecules = List<Molecule>()
   for term in terms {
-    for _ in 0..term.count {
-      first = balls.size
-      balls.extend(term.model.balls)
-      for stick in term.model.sticks {
-        sticks.push(Stick.between(first + stick.low, first + stick.high))
-      }
+    invariant every molecule in molecules { molecule.is_within(balls.size) }
+    invariant every stick: Stick { sticks_in(molecules, stick) == sticks.count_of(stick) }
 
-      molecules.push(Molecule { name: term.name, first, end: balls.size })
+    for _ in 0..term.count {
+      invariant every molecule in molecules { molecule.is_within(balls.size) }
+      invariant every stick: Stick { sticks_in(molecules, stick) == sticks.count_of(stick) }
+
+      first = balls.size
+      own = term.model.sticks.map(stick => Stick.between(first + stick.low, first + stick.high))
+      balls.extend(term.model.balls)
+      sticks.extend(own)
+      molecules.push(Molecule { name: term.name, first, end: balls.size, bonds: kit.bonds_of(own) })
     }
   }
 
