@@ -2,6 +2,7 @@
 import unicode/wrapping
 import ./card { Card }
 import ./kit { Element, Model }
+import ./labels { of_balls }
 import ./lesson { Lesson }
 import ./side { Side }
 
@@ -10,7 +11,7 @@ const card_width = 78.0
 const disclaimer = "This card is for rebuilding models. It doesn't show how a real reaction goes."
 
 pub fn text(start: Side, target: Side, lesson: Lesson) -> Text {
-  labels = labels_of(start.model.balls)
+  labels = of_balls(start.model.balls)
   lines = wrapped("{start.title} -> {target.title}", "")
     + [""]
     + parts(start.model, target.model)
@@ -22,17 +23,6 @@ pub fn text(start: Side, target: Side, lesson: Lesson) -> Text {
     + molecules(target, lesson.card.matching.ball_of.map(ball => labels[ball]))
     + ["", comparison(lesson), certainty(lesson), disclaimer]
   lines.join("\n") + "\n"
-}
-
-// Numbers the balls of each element, as in C1, C2 and O1.
-fn labels_of(balls: [Element]) -> List<Text> {
-  var counts = Map<Element, Int>(), labels = List<Text>()
-  for ball in balls {
-    counts.increment(ball)
-    labels.push("{ball.symbol}{counts[ball]}")
-  }
-
-  labels
 }
 
 fn parts(start: Model, target: Model) -> List<Text> {
