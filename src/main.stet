@@ -7,6 +7,7 @@ import system
 import ./layout
 import ./lesson { Lesson }
 import ./old_module { DifferentParts, WrongMatching, WrongPartsCheck }
+import ./sheet { Sheet }
 import ./side { Side }
 
 const work_per_effort = 1_000_000
@@ -62,7 +63,7 @@ fn run(options: Options) {
     }
   }
 
-  io.write_stdout(layout.text(start, target, lesson)) catch e {
+  io.write_stdout(layout.text(Sheet.of(start, target, lesson))) catch e {
     fail Failure { trouble: :no_card, message: "the card is incomplete: {e}" }
   }
 }
