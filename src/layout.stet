@@ -7,6 +7,14 @@ const card_width = 78.0
 const disclaimer = "This card is for rebuilding models. It doesn't show how a real reaction goes."
 
 pub fn text(sheet: Sheet) -> Text {
+  // Each part of the sheet is printed once, under its own heading, and nothing else is.
+  spec heading = wrapped(sheet.title, "") + [""] + sheet.parts
+  spec start = ["", "Start with these, and label the balls:"] + indented(sheet.start)
+  spec steps = [""] + numbered(sheet.steps)
+  spec finish = ["", "You now have:"] + indented(sheet.finish)
+  spec remarks = ["", sheet.comparison, sheet.certainty, disclaimer]
+  claim result == (heading + start + steps + finish + remarks).join("\n") + "\n"
+
   lines = wrapped(sheet.title, "")
     + [""]
     + sheet.parts
@@ -21,6 +29,11 @@ pub fn text(sheet: Sheet) -> Text {
 }
 
 fn numbered(steps: [Text]) -> List<Text> {
+  claim result.size == steps.size + 1
+  claim every at, step in steps {
+    result[at + 1].ends_with(signed_decimal(at + 1) + ". " + step)
+  }
+
   if steps.is_empty() { return ["There's no stick to move."] }
 
   var lines: List<Text> = ["Steps:"]

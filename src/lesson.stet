@@ -1,7 +1,8 @@
 // Makes the new card, beside the old one that it replaces.
 import ./card { Card }
 import ./kit { Model }
-import ./old_module { OldModule }
+import ./old_module { DifferentParts, OldModule }
+import ./parts
 import ./search
 
 pub type Lesson {
@@ -25,6 +26,18 @@ pub fn Lesson.plan(start: Model, target: Model, max_work: Size) -> Lesson {
 
   claim before OldModule.match_atoms(from, to) {
     old_module.describes(from, start) and old_module.describes(to, target)
+  }
+
+  // A card is only called the shortest if it's from a search that ran to its end.
+  claim if succeeds and result.is_shortest {
+    found = search.best_matching(start, target, max_work)
+    found.is_complete and result.card.matching == found.matching
+  }
+
+  // The parts check is as `checked_matching` has it.
+  claim if succeeds { parts.are_same(start, target) }
+  claim if fails DifferentParts(found) {
+    not parts.are_same(start, target) and parts.are_listed(found.mismatches, start, target)
   }
 
   old_card = Card(start, target, old_module.checked_matching(start, target))

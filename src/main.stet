@@ -47,6 +47,22 @@ fn describe(parts: DifferentParts) -> Text {
 }
 
 fn run(options: Options) {
+  // What's printed is the card for the two sides that were asked for.
+  claim before Sheet.of(from, to, planned) {
+    from == side.parse(options.start)
+      and to == side.parse(options.target)
+      and last Lesson.plan returned lesson
+      and lesson == planned
+  }
+
+  claim if succeeds {
+    last Sheet.of returned made and io.printed() == layout.text(made).bytes
+  }
+
+  claim io.write_stdout.calls.size <= 1
+  claim before io.write_stdout(_) { Lesson.plan returned _ }
+  claim never uses Stdout except [io.write_stdout]
+
   start = read_side("START", options.start)
   target = read_side("TARGET", options.target)
   lesson = Lesson.plan(start.model, target.model, options.effort * work_per_effort) catch e {
@@ -69,6 +85,12 @@ fn run(options: Options) {
 }
 
 fn main() -> u8 {
+  claim before run(given) {
+    last cli.read<Options>(_, _, _, _, _) returned read_options and read_options == given
+  }
+
+  claim (result == 0) == run returned _
+
   options = cli.read<Options>("rebuild") catch e { return cli.report(e) }
   run(options) catch failure {
     return io.report(failure.trouble.exit_code, "rebuild: {system.unquoted_line(failure.message)}")

@@ -57,6 +57,12 @@ pub fn Matching.wanted_sticks(self, target: Model) -> List<Stick> {
   }
 
   claim every ball, atom in @atom_of { holes_used(result, ball) == holes_used(target.sticks, atom) }
+  claim every stick: Stick {
+    if stick.high < @atom_of.size {
+      result.count_of(stick)
+        == target.sticks.count_of(Stick.between(@atom_of[stick.low], @atom_of[stick.high]))
+    }
+  }
 
   var wanted = List<Stick>()
   for stick in target.sticks {

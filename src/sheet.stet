@@ -110,6 +110,22 @@ pub fn Sheet.of(start: Side, target: Side, lesson: Lesson) -> Sheet {
   }
 }
 
+// A pupil who builds the bonds that are listed first, and makes the moves, has just the bonds that
+// are listed last. `a` and `b` are any two balls.
+pub proof fn steps_lead_to_the_finish(start: Side, target: Side, card: Card, a: Size, b: Size) {
+  require card.start == start.model and card.target == target.model
+  require a < b < start.model.balls.size
+
+  spec stick = Stick.between(a, b)
+  spec atom_of = card.matching.atom_of
+  claim finish_names(card)[atom_of[a]] == start_names(card)[a]
+  claim finish_names(card)[atom_of[b]] == start_names(card)[b]
+  claim sticks_in(start.molecules, stick)
+      + card.moves.count_of(:add(stick))
+      - card.moves.count_of(:pull(stick))
+    == sticks_in(target.molecules, Stick.between(atom_of[a], atom_of[b]))
+}
+
 fn parts(start: Model, target: Model) -> List<Text> {
   balls = Element.all.filter_map(element => {
     count = start.balls.count(ball => ball == element)

@@ -1,0 +1,17 @@
+type WordSize = Size where 1 <= it <= 90
+
+// The proofs stop at `wrapped`, since its library makes no claims.
+test "breaking a line keeps its words in order, and only one that's too long overhangs" (
+  sizes: List<WordSize>,
+) {
+  var words: List<Text> = ["water"]
+  for at, size in sizes { words.push("C{at}-".pad_end(size, 'H')) }
+  lines = wrapped(words.join(" "), "  ")
+  expect lines.join("\n").words().map(word => "{word}") == words
+  expect lines.all(line => line.size <= 78 or line.words().count() == 1)
+  expect lines[0].starts_with("  w") and lines[1..].all(line => line.starts_with("    C"))
+}
+
+test "step numbers line up" {
+  expect numbered(List.filled(10, "Pull."))[9..] == ["   9. Pull.", "  10. Pull."]
+}
