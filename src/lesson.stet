@@ -1,7 +1,8 @@
 // Makes the new card, beside the old one that it replaces.
 import ./card { Card }
 import ./kit { Model }
-import ./old_module { DifferentParts, OldModule }
+import ./matching { Matching }
+import ./old_module { DifferentParts, OldModule, WrongMatching, WrongPartsCheck }
 import ./parts
 import ./search
 
@@ -38,6 +39,17 @@ pub fn Lesson.plan(start: Model, target: Model, max_work: Size) -> Lesson {
   claim if succeeds { parts.are_same(start, target) }
   claim if fails DifferentParts(found) {
     not parts.are_same(start, target) and parts.are_listed(found.mismatches, start, target)
+  }
+
+  claim if fails WrongPartsCheck(_) {
+    last OldModule.check_parts returned mismatches
+      and mismatches != parts.differences(start, target)
+  }
+
+  claim if fails WrongMatching(_) {
+    parts.are_same(start, target)
+      and last OldModule.match_atoms returned atom_of
+      and every right: Matching { right.atom_of != atom_of or not right.fits(start, target) }
   }
 
   old_card = Card(start, target, old_module.checked_matching(start, target))

@@ -7,6 +7,7 @@ import system
 import ./layout
 import ./lesson { Lesson }
 import ./old_module { DifferentParts, WrongMatching, WrongPartsCheck }
+import ./parts { Mismatch }
 import ./sheet { Sheet }
 import ./side { Side }
 
@@ -38,7 +39,18 @@ fn read_side(name: Str, text: Str) -> Side {
   }
 }
 
+spec fn states(part: Mismatch) -> [u8] {
+  part.element.bytes
+    + " is "
+    + signed_decimal(part.in_start)
+    + " in the start and "
+    + signed_decimal(part.in_target)
+    + " in the target"
+}
+
 fn describe(parts: DifferentParts) -> Text {
+  claim result.ends_with(parts.mismatches.map(part => states(part)).join(", and "))
+
   counts = parts.mismatches.map(part => {
     "{part.element} is {part.in_start} in the start and {part.in_target} in the target"
   })
@@ -62,6 +74,16 @@ fn run(options: Options) {
   claim io.write_stdout.calls.size <= 1
   claim before io.write_stdout(_) { Lesson.plan returned _ }
   claim never uses Stdout except [io.write_stdout]
+
+  // Sides are said to differ just if the parts check found that they do, and by what it found.
+  claim before Lesson.plan(from, to, _) {
+    from == side.parse(options.start).model and to == side.parse(options.target).model
+  }
+
+  claim (fails Failure { trouble: :different_parts, .. }) == Lesson.plan failed DifferentParts(_)
+  claim if fails Failure { trouble: :different_parts, message } {
+    any Lesson.plan(_, _, _) failed DifferentParts(parts) { message == describe(parts) }
+  }
 
   start = read_side("START", options.start)
   target = read_side("TARGET", options.target)
