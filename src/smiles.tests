@@ -1,3 +1,5 @@
+import random
+
 // Lists each stick by its two balls, as in "C0-O1".
 fn sticks_of(text: Str) -> Text {
   model = parse(text)
@@ -71,4 +73,75 @@ test "any mix of SMILES' characters is read or refused" (letters: List<Letter>) 
   text = letters.map(at => "CNOSHl[]()=#12"[at..at + 1]).join("")
   model = parse(text) catch _ { return }
   expect model.sticks.size >= model.balls.size - 1
+}
+
+test "hydrogen and the metals need brackets" {
+  symbol = each("H", "Na", "K", "Mg", "Ca")
+  expect parse("[{symbol}]").balls[0].symbol == symbol
+  expect parse(symbol) fails :expected_atom
+}
+
+// Writes a random molecule as SMILES, and returns that with the model that it stands for.
+fn random_smiles(edit rng: random.Rng) -> (Text, Model) {
+  var balls = List<Element>(), sticks = List<Stick>(), atoms = List<Text>()
+  var free = List<Int>(), path = List<Size>()
+  for atom in 0..1 + rng.below(9) {
+    // Every atom opens a branch, after closing some, and always those that have no hole left.
+    var before = ""
+    while path.size > 1 and (free[path[path.size - 1]] == 0 or rng.below(3) == 0) {
+      _ = path.pop()
+      before.add(")")
+    }
+
+    if path.last() is some(parent) and free[parent] == 0 { break }
+    element = if rng.below(2) == 0 {
+      Element.sulfur
+    } else {
+      Element.all[rng.below(Element.all.size)]
+    }
+
+    balls.push(element)
+    free.push(element.holes)
+    if path.last() is some(parent) {
+      before.add("(" + random_bond(parent, atom, edit free, edit sticks, edit rng))
+    }
+
+    atoms.push("{before}[{element.symbol}]")
+    path.push(atom)
+  }
+
+  for digit in 0..10 {
+    (a, b) = (rng.below(balls.size), rng.below(balls.size))
+    if a == b or free[a] == 0 or free[b] == 0 or sticks.has(Stick.between(a, b)) { continue }
+    bond = random_bond(a, b, edit free, edit sticks, edit rng)
+    atoms[a].add("{bond}{digit}")
+    atoms[b].add("{if rng.below(2) == 0 { bond } else { "" }}{digit}")
+  }
+
+  text = atoms.join("")
+  (text + ")".repeat(text.count("(") - text.count(")")), Model.of(balls, sticks))
+}
+
+// Joins two balls by up to three sticks, and returns the bond's symbol.
+fn random_bond(
+  a: Size,
+  b: Size,
+  edit free: [Int],
+  edit sticks: List<Stick>,
+  edit rng: random.Rng,
+) -> Text {
+  order = 1 + rng.below(min(3, min(free[a], free[b])))
+  sticks.grow_by(order, Stick.between(a, b))
+  free[a] -= order
+  free[b] -= order
+  if order == 1 and rng.below(2) == 0 { "" } else { "-=#"[order - 1..order] }
+}
+
+test "a molecule with any branches and rings reads back as it was written" {
+  var rng = random.new(7)
+  for _ in 0..500 {
+    (text, written) = random_smiles(edit rng)
+    model = parse(text)
+    expect model.balls == written.balls and model.sticks.sorted() == written.sticks.sorted()
+  }
 }
