@@ -75,6 +75,8 @@ fn run(options: Options) {
   claim before io.write_stdout(_) { Lesson.plan returned _ }
   claim never uses Stdout except [io.write_stdout]
 
+  claim before Lesson.plan(_, _, max_work) { max_work == options.effort * work_per_effort }
+
   // Sides are said to differ just if the parts check found that they do, and by what it found.
   claim before Lesson.plan(from, to, _) {
     from == side.parse(options.start).model and to == side.parse(options.target).model

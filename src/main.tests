@@ -96,3 +96,9 @@ test "sides with the same balls aren't told that they differ, even if the old mo
   expect rebuild(["water", "water"]) == 3 and Stdout.out == ""
   expect Log.lines == ["rebuild: the old module's parts check is wrong"]
 }
+
+test "a card that can't be written is reported" {
+  Stdout.write_unbuffered.answer_next(:failed(:full))
+  expect rebuild(["water", "water"]) == 3
+  expect Log.lines[0].starts_with("rebuild: the card is incomplete: ")
+}

@@ -84,13 +84,31 @@ def read_model(card, heading, side):
     return balls, sticks
 
 
+def check_heading(card, title, balls, sticks_at_start, sticks_at_end):
+    """The heading has to list just the parts that a pupil will need."""
+    shown_title, parts = card.split("\n\n")[:2]
+    assert shown_title.split() == title.split(), card
+    balls_line, sticks_line = parts.split("\n")
+    listed = [part.split() for part in balls_line.removeprefix("Balls: ").split(", ")]
+    assert balls == {f"{symbol}{n + 1}" for count, symbol in listed for n in range(int(count))}, card
+
+    count, more, left = re.fullmatch(
+        r"Sticks: (\d+)(?:, and (\d+) more for the rebuild|, with (\d+) left over at the end)?",
+        sticks_line).groups("0")
+    assert int(count) == sticks_at_start, card
+    assert int(count) + int(more) - int(left) == sticks_at_end, card
+
+
 def follow(start, target):
     """Returns the number of moves, and whether the card says that none is shorter."""
     card = card_for(start, target)
     balls, sticks = read_model(card, "label the balls:", start)
     used = Counter(ball for stick in sticks.elements() for ball in stick)
-    steps = re.findall(rf"\d+\. (Pull|Add) a stick between ({LABEL}) and ({LABEL})\.", card)
-    for verb, a, b in steps:
+    sticks_at_start = sticks.total()
+    steps = re.findall(rf"(\d+)\. (Pull|Add) a stick between ({LABEL}) and ({LABEL})\.", card)
+    assert [int(step[0]) for step in steps] == list(range(1, len(steps) + 1)), card
+    assert "Pull" not in card.partition(". Add ")[2], card
+    for _, verb, a, b in steps:
         change = 1 if verb == "Add" else -1
         sticks[frozenset((a, b))] += change
         assert sticks[frozenset((a, b))] >= 0, card
@@ -99,6 +117,7 @@ def follow(start, target):
             assert ball in balls and used[ball] <= HOLES[element(ball)], card
 
     assert (balls, +sticks) == read_model(card, "You now have:", target), card
+    check_heading(card, f"{start} -> {target}", balls, sticks_at_start, sticks.total())
 
     moves, saved, old = re.search(
         r"Moves: (\d+), (?:the same as the old card|which is (\d+) fewer than the old card's (\d+))\.",
