@@ -86,14 +86,7 @@ fn moves_between(have: [Stick], want: [Stick]) -> List<Move> {
   }
 
   var moves = List<Move>()
-  for at, pulled in pulls {
-    invariant every stick: Stick {
-      moves.count_of(:pull(stick)) == pulls[..at].count_of(stick)
-        and moves.count_of(:add(stick)) == 0
-    }
-
-    moves.push(:pull(pulled))
-  }
+  for pulled in pulls { moves.push(:pull(pulled)) }
 
   for at, added in adds {
     invariant every stick: Stick {

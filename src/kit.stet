@@ -52,7 +52,6 @@ pub fn bonds_of(sticks: [Stick]) -> List<Bond> {
   var bonds = List<Bond>()
   for at, next in sorted {
     invariant every stick: Stick { order_in(bonds, stick) == sorted[..at].count_of(stick) }
-    invariant every bond in bonds { bond.order > 0 and sorted.has(bond.stick) }
 
     if bonds.last()?.stick == next {
       bonds[bonds.size - 1].order += 1

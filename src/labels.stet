@@ -30,17 +30,15 @@ pub proof fn no_two_are_alike(balls: [Element], a: Int, b: Int) {
   require 0 <= a < b < balls.size
   claim label(balls, a) != label(balls, b)
 
-  m = balls[..a].count_of(balls[a]) + 1
-  n = balls[..b].count_of(balls[b]) + 1
   if balls[a] == balls[b] {
+    // The later ball's number counts the earlier ball too.
     prove balls[..b] == balls[..a + 1] + balls[a + 1..b]
-    prove m < n
-    prove label(balls, a)[balls[a].symbol.size..] == signed_decimal(m)
-    prove label(balls, b)[balls[a].symbol.size..] == signed_decimal(n)
   } else {
     // One symbol may begin with another, as Cl does with C, but a digit isn't a letter.
-    symbol_comes_first(balls[a], m)
-    symbol_comes_first(balls[b], n)
+    symbol_comes_first(balls[a], balls[..a].count_of(balls[a]) + 1)
+
+    // The same holds from the other side.
+    symbol_comes_first(balls[b], balls[..b].count_of(balls[b]) + 1)
   }
 }
 

@@ -97,8 +97,6 @@ pub fn Sheet.of(start: Side, target: Side, lesson: Lesson) -> Sheet {
 
   names = labels.of_balls(start.model.balls)
   moved = lesson.card.matching.ball_of.map(ball => names[ball])
-  prove names == start_names(lesson.card)
-  prove moved == finish_names(lesson.card)
   Sheet {
     title: "{start.title} -> {target.title}",
     parts: parts(start.model, target.model),

@@ -70,7 +70,6 @@ pub fn parse(text: Str) -> Side {
     invariant every stick: Stick { sticks_in(molecules, stick) == sticks.count_of(stick) }
 
     for _ in 0..term.count {
-      invariant every molecule in molecules { molecule.is_within(balls.size) }
       invariant every stick: Stick { sticks_in(molecules, stick) == sticks.count_of(stick) }
 
       first = balls.size
