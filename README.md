@@ -63,18 +63,47 @@ times is better printed for a single copy:
     tmp/main --effort 500 "glucose" "2 ethanol + 2 carbon dioxide"
 
 ## What's proved
-These hold for the moves of every card, new or old, whatever Python returns:
-- Making the moves gives exactly the target's bonds, and none pulls a stick that isn't there.
-- After every move, each ball has no more sticks than holes.
-- The new card has no more moves than the old one, which is made from Python's own matching and
-  has no move that another undoes.
+The proofs begin with the two sides as they were read, and end with the text that's printed. They
+hold whatever Python returns, but don't say that a run never panics.
+
+The moves of every card, new or old:
+- Making them gives exactly the target's bonds, and none pulls a stick that isn't there.
+- After every move, each ball has no more sticks than the program's table gives it holes.
+- The new card has no more moves than the old one. That one is made from Python's own matching, and
+  has no move that another undoes. The Python glue is sent every ball and stick of the two sides.
+
+The printed card, apart from how its title and molecules are indented and broken into lines:
+- It's for the two sides that were asked for, and its steps are those moves, numbered in order.
+- Each ball's label has its element's symbol, and no two labels are alike.
+- It lists exactly the start's bonds, and under "You now have" exactly the target's, between the
+  balls that the steps leave them on.
+- The two move counts are those of the new card and the old one.
+- It only says "No card can take fewer moves" if it has no moves, or its search reported that it
+  ran to the end. That such a search finds the shortest card is only tested.
+
+The parts:
+- Sides with different balls get no card, and sides with the same balls are never told they differ.
+- The message names every element that differs and no other, with its true count on each side.
+- If Python's two answers are right, sides with the same balls aren't refused, and others get that
+  message.
 
 ## What's checked on every run
-- The matching pairs each ball with one atom of its own element, and leaves none out. It's proved
-  that no card can be made without this, but not that the search or Python always passes.
+- Python's parts check gives the right answer, and its matching pairs each ball with one atom of its
+  own element and leaves none out. If not, the exit code is 3.
+- The search's matching does the same, or the program panics.
+
+It's proved that no card can be made without these checks, but not that they always pass.
 
 ## What's only tested
-- That a card which says so is the shortest. It's compared with trying every matching, on small
-  random and symmetric models.
-- Reading the molecules, and writing the moves as text. A script follows printed cards step by step.
-- The old Python module, with its parts check, and passing the models to it.
+- That a search which runs to the end finds the shortest card. It's compared with trying every
+  matching, on small random and symmetric models. So are its proposals, its limit and the atoms
+  that it skips. Of these, it's only proved that a pair which is ruled out costs more than a whole
+  assignment without one.
+- Reading the two sides. Random molecules are read back from their SMILES. Each name's bonds are
+  compared with a structure that's written by hand in test/textbook.py, so a new name needs one.
+- That the program's table of holes is the one above.
+- The card's title, its lines for balls and sticks, the formulas, the wording of its last line, and
+  breaking long lines. So is that a molecule which is shown as one ball has no others. A script
+  follows the built program's cards step by step.
+- That the old Python module matches by its rule. It's compared with a plain version, through the
+  glue, on random models.
