@@ -43,6 +43,16 @@ test "a card says how many moves it saves" {
   expect Stdout.out.contains("Moves: 0, which is 6 fewer than the old card's 6.\n")
 }
 
+// Each of the three tails takes two pulls and two adds.
+test "a fat with three different tails is split and made in the fewest moves" {
+  fat = "C(OC(=O)CCCCCCCCCCCCCCC)C(OC(=O)CCCCCCCC=CCCCCCCCC)COC(=O)CCCCCCCC=CCC=CCCCCC + 3 water"
+  pieces = "OCC(O)CO + OC(=O)CCCCCCCCCCCCCCC + OC(=O)CCCCCCCC=CCCCCCCCC + OC(=O)CCCCCCCC=CCC=CCCCCC"
+  (start, target) = each((pieces, fat), (fat, pieces))
+  expect rebuild([start, target]) == 0
+  expect Stdout.out.contains("\nMoves: 12,")
+    and Stdout.out.contains("No card can take fewer moves.")
+}
+
 test "a card says when the search stopped early" {
   expect rebuild(["--effort", "0", "CCCCO", "CC(C)CO"]) == 0
   expect Stdout.out.contains("The search stopped early") and not Stdout.out.contains("No card can")
