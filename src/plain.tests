@@ -124,3 +124,12 @@ pub fn repeated_model(parts: [Element], copies: Int, edit rng: random.Rng) -> Mo
 
   Model.of(balls, sticks) catch _ { panic("each copy fits its own holes") }
 }
+
+// The same model, with its balls in any order.
+pub fn shuffled(model: Model, edit rng: random.Rng) -> Model {
+  var places = List.filled_by(model.balls.size, ball => Size(ball)), balls = copy model.balls
+  rng.shuffle(edit places)
+  for ball, element in model.balls { balls[places[ball]] = element }
+  sticks = model.sticks.map(stick => Stick.between(places[stick.low], places[stick.high]))
+  Model.of(balls, sticks) catch _ { panic("each ball keeps its sticks") }
+}

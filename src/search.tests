@@ -82,6 +82,32 @@ test "rings and chains, whose hubs all look alike from close up" {
   expect moves(start, target) == plain.fewest_moves(start, target)
 }
 
+// What follows the COOH of butyric, lauric, myristic, palmitic, stearic, oleic, linoleic and
+// linolenic acid.
+const tails: List<Text> = [
+  "CCC",
+  "CCCCCCCCCCC",
+  "CCCCCCCCCCCCC",
+  "CCCCCCCCCCCCCCC",
+  "CCCCCCCCCCCCCCCCC",
+  "CCCCCCCC=CCCCCCCCC",
+  "CCCCCCCC=CCC=CCCCCC",
+  "CCCCCCCC=CCC=CCC=CCC",
+]
+
+// These are too large for trying every matching, but each tail takes two pulls and two adds.
+test "any common fat is split or made in 12 moves at the usual effort, however it's written" {
+  var rng = random.new(each(0..30))
+  esters = List.filled_by(3, _ => "OC(=O){tails[rng.below(tails.size)]}")
+  cap = if rng.below(2) == 0 { "[H]" } else { "[Na]" }
+  whole = side.parse("C({esters[0]})C({esters[1]})C{esters[2]} + 3 {cap}O").model
+  split = side.parse("OCC(O)CO + {esters.map(ester => "{cap}{ester}").join(" + ")}").model
+  (from, to) = if rng.below(2) == 0 { (whole, split) } else { (split, whole) }
+  (start, target) = (plain.shuffled(from, edit rng), plain.shuffled(to, edit rng))
+  found = best_matching(start, target, 100_000_000)
+  expect found.is_complete and Card(start, target, found.matching).moves.size == 12
+}
+
 fn hub_pairings(search: Search) -> List<List<Size>> {
   plain.pairings(
     search.start.hubs.map(hub => hub.element),
