@@ -54,11 +54,11 @@ The exit code is 1 if the sides have different balls, 2 for a mistake in the arg
 old module's parts check or matching is wrong, or the card can't be written.
 
 ## The search
-It's a branch and bound that skips interchangeable atoms. Classroom rebuilds, such as burning
-sucrose or splitting a fat, finish in a fraction of a second with the fewest moves. On a harder one
-it stops after a few seconds, prints the best card so far, and says that there may be a shorter one.
-`--effort` is 100 by default. More searches longer, though a lesson that repeats one rebuild many
-times is better printed for a single copy:
+It's a branch and bound that skips interchangeable atoms. Most classroom rebuilds, such as burning
+sucrose or splitting a fat with water, finish in a fraction of a second with the fewest moves. A
+harder one, such as making biodiesel, may stop after a few seconds. It then prints the best card so
+far, and says that there may be a shorter one. `--effort` is 100 by default. More searches longer,
+though a lesson that repeats one rebuild many times is better printed for a single copy:
 
     tmp/main --effort 500 "glucose" "2 ethanol + 2 carbon dioxide"
 

@@ -3,6 +3,7 @@
 // Gains are counted in half sticks. A stick between two hubs that are both unmatched is seen from
 // each of them, so it counts for half at each.
 import ./frame { Frame }
+import ./kit { Element }
 
 // For each hub of one side that's matched, the target hub of its pair. Both sides use the target's
 // numbers, so that a stick to a matched hub looks the same in both.
@@ -30,6 +31,15 @@ pub fn of_hub(frame: Frame, anchors: Anchors, hub: Size) -> List<End> {
 
   ends.sort_by(end => end.key())
   ends
+}
+
+// For each hub, counts the hubs that have its element and its ends while none is matched.
+pub fn lookalikes(frame: Frame) -> List<Int> {
+  anchors = Anchors.filled(frame.hubs.size, none)
+  looks = frame.hub_numbers().map(hub => (frame.hubs[hub].element, of_hub(frame, anchors, hub)))
+  var counts = Map<(Element, List<End>), Int>()
+  for look in looks { counts.increment(look) }
+  looks.map(look => counts[look])
 }
 
 // The half sticks that matching two hubs is sure to keep, and those that depend on later choices.

@@ -2,6 +2,10 @@
 //
 // This is a branch and bound over the hubs. At each step, the best assignment of the unmatched hubs
 // by their gains is both a matching to try and a limit on all the others.
+//
+// It has two stages. The first only looks for a matching that's at or near the limit, which is
+// quick if few sticks move. If that takes too long, the second looks for any that beats the best so
+// far.
 import graph
 import ./ends { Anchors, Gain }
 import ./frame { Frame }
@@ -9,12 +13,17 @@ import ./kit { Element, Model }
 import ./matching { Matching }
 import ./symmetry
 
+// The first stage gets one of this many parts of the work.
+const work_parts = 10
+
 type Search {
   start: Frame,
   target: Frame,
+  lookalikes: List<Int>,  // for each start hub
   start_anchors: Anchors,
   target_anchors: Anchors,
-  // For each start hub, the target hubs that can't beat `best`, given the pairs matched so far.
+  // For each start hub, the target hubs that can't both beat `best` and reach the goal, given the
+  // pairs matched so far.
   ruled_out: List<List<Size>>,
   best: List<Size>,
   best_kept: Int,
@@ -33,8 +42,15 @@ pub data Found { matching: Matching, is_complete: Bool }
 pub fn best_matching(start: Model, target: Model, max_work: Size) -> Found {
   claim result.matching.fits(start, target)
 
-  var search = Search.new(Frame.of(start), Frame.of(target), max_work)
-  search.explore(0)
+  first_work = max_work / work_parts
+  var search = Search.new(Frame.of(start), Frame.of(target), first_work)
+  search.aim_for_the_limit()
+  if search.ran_out {
+    search.ran_out = false
+    search.work_left += max_work - first_work
+    search.explore(0, goal: 0)
+  }
+
   found = Matching.of(frame.match_caps(search.start, search.target, search.best))
     else panic("the search uses each atom once")
   if not found.fits(start, target) { panic("the search keeps each ball's element") }
@@ -46,6 +62,7 @@ fn Search.new(start: Frame, target: Frame, max_work: Size) -> Search {
   Search {
     start,
     target,
+    lookalikes: ends.lookalikes(start),
     start_anchors: List.filled(best.size, none),
     target_anchors: List.filled(best.size, none),
     ruled_out: List.filled(best.size, []),
@@ -55,19 +72,33 @@ fn Search.new(start: Frame, target: Frame, max_work: Size) -> Search {
   }
 }
 
-// Once this returns, no matching that has the pairs matched so far is better than `best`, unless
-// the work ran out. `banked` is the half sticks that those pairs keep.
-fn Search.explore(edit self, banked: Int) {
+// Starts with the most sticks that could be kept as its goal, and lowers that until it's met. A
+// high goal gives up on a bad choice at once, where beating `best` would try every way to patch it.
+fn Search.aim_for_the_limit(edit self) {
+  if not @pay_for_proposal() { return }
+  pairs = @propose() else panic("no pair is ruled out yet")
+  @keep_if_best(pairs)
+  var goal = limit_of(0, pairs)
+  while goal > @best_kept and not @ran_out {
+    @explore(0, goal)
+    goal -= 1
+  }
+}
+
+// Once this returns, no matching that has the pairs matched so far and keeps `goal` sticks or more
+// is better than `best`, unless the work ran out. `banked` is the half sticks that those pairs
+// keep.
+fn Search.explore(edit self, banked: Int, goal: Int) {
   ruled_out_before = @ruled_out.map(hubs => hubs.size)
   while @pay_for_proposal() and @propose() is some(pairs) {
     @keep_if_best(pairs)
-    limit = (banked + pairs.sum(pair => pair.gain.total())) / 2
-    if limit <= @best_kept { break }
+    limit = limit_of(banked, pairs)
+    if limit < goal or limit <= @best_kept { break }
 
     pair = @pair_to_try(pairs)
     @start_anchors[pair.ours] = pair.theirs
     @target_anchors[pair.theirs] = pair.theirs
-    @explore(banked + pair.gain.sure)
+    @explore(banked + pair.gain.sure, goal)
     @start_anchors[pair.ours] = none
     @target_anchors[pair.theirs] = none
     if @ran_out { break }
@@ -75,6 +106,11 @@ fn Search.explore(edit self, banked: Int) {
   }
 
   for hub, size in ruled_out_before { @ruled_out[hub].truncate(size) }
+}
+
+// The most sticks that can be kept, given the best proposal.
+fn limit_of(banked: Int, pairs: [Pair]) -> Int {
+  (banked + pairs.sum(pair => pair.gain.total())) / 2
 }
 
 // A unit of work takes about as long as comparing two hubs. A proposal visits every hub, compares
@@ -169,8 +205,9 @@ fn Search.pair_to_try(self, pairs: [Pair]) -> Pair {
   uncertain.max_by(pair => @priority(pair)) else panic("only hoped gains can miss the limit")
 }
 
-// Growing outward from what's matched shows a bad choice soonest.
-fn Search.priority(self, pair: Pair) -> (Int, Int, Int) {
-  links = @start.hubs[pair.ours].links
-  (links.count(link => @start_anchors[link.hub] is not none), pair.gain.hoped, pair.gain.sure)
+// Growing outward from what's matched shows a bad choice soonest. Unusual hubs come first, since
+// they have few partners to try, and a plain chain fits almost anywhere until its end is reached.
+fn Search.priority(self, pair: Pair) -> (Bool, Int, Int, Int) {
+  matched = @start.hubs[pair.ours].links.count(link => @start_anchors[link.hub] is not none)
+  (matched > 0, -@lookalikes[pair.ours], matched, pair.gain.hoped)
 }

@@ -6,6 +6,19 @@ import ./side
 fn moves(start: Model, target: Model) -> Int {
   found = best_matching(start, target, 10_000_000)
   expect found.is_complete
+
+  // Either stage may be the one that finishes, so each has to be right by itself.
+  var first = Search.new(Frame.of(start), Frame.of(target), 10_000_000), second = first
+  first.aim_for_the_limit()
+  second.explore(0, goal: 0)
+  for stage in [first, second] {
+    matching = Matching.of(frame.match_caps(stage.start, stage.target, stage.best))
+      else panic("a stage uses each atom once")
+    expect not stage.ran_out
+    expect Card(start, target, matching).moves.size
+      == Card(start, target, found.matching).moves.size
+  }
+
   Card(start, target, found.matching).moves.size
 }
 
