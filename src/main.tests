@@ -96,6 +96,16 @@ test "someone who types a formula is told why it's refused" {
   expect Log.lines[0].ends_with("A formula such as H2O doesn't give the bonds, so it isn't read.")
 }
 
+test "someone who pastes benzene's usual SMILES is told to write its double bonds" {
+  expect rebuild(["c1ccccc1", "3 ethyne"]) == 2
+  expect Log.lines[0].contains("C1=CC=CC=C1")
+}
+
+test "someone who types an unknown name with a capital is shown the names" {
+  expect rebuild([each("Propene", "Sodium"), "water"]) == 2
+  expect Log.lines[0].contains("or one of: acetaldehyde, ")
+}
+
 test "a wrong answer from the old module gives no card" {
   OldModule.match_atoms.answer_next([1, 0, 2])
   expect rebuild(["water", "water"]) == 3 and Stdout.out == ""
