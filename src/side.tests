@@ -21,3 +21,16 @@ test "mistakes are refused" {
   expect parse("-1 water") fails :bad_smiles(_, :expected_atom)
   expect parse("[NH4+]") fails :bad_smiles(_, :unclosed_bracket)
 }
+
+test "a name that isn't known is refused as a name, whatever its case" {
+  name = Known.all[each(0..Known.all.size)].title + each("x", " gas")
+  capitalized = name[..1].upper_ascii() + name[1..]
+  for text in [name, capitalized, name.upper_ascii()] { expect parse(text) fails :unknown_name(_) }
+}
+
+test "aromatic SMILES is refused as aromatic, whichever atom it starts at" {
+  before = each("", "C", "Cl", "Br", "OC(=O)")
+  ring = each("c1ccccc1", "c1ccncc1", "n1cccc1", "c1ccsc1", "c1cc[nH]c1")
+  after = each("", "O", "Cl")
+  expect parse(before + ring + after) fails :bad_smiles(_, :aromatic)
+}
