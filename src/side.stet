@@ -39,8 +39,7 @@ pub fn Problem.message(self) -> Text {
   match self {
     :missing_molecule => "expected molecules with + between them, as in \"methane + 2 O=O\""
     :bad_count(term) => "\"{term}\" has a count that's zero or too large"
-    :unknown_name(name) =>
-      "no molecule is named \"{name}\". Use SMILES with capital letters, or one of: {names()}"
+    :unknown_name(name) => "no molecule is named \"{name}\". Use SMILES, or one of: {names()}"
     :bad_smiles(text, problem) =>
       "\"{text}\" is neither a known name nor usable SMILES: {problem.message()}."
         + formula_hint(text)
@@ -101,10 +100,23 @@ fn parse_term(term: Str) -> Term {
   }
 
   known = catalog.find(name)
-  if known is none and name[0] is 'a'..='z' { fail Problem.unknown_name(name) }
+  model = smiles.parse(known?.smiles else name) catch e {
+    fail if is_like_name(name) { Problem.unknown_name(name) } else { Problem.bad_smiles(name, e) }
+  }
 
-  model = smiles.parse(known?.smiles else name) catch e { fail Problem.bad_smiles(name, e) }
   Term { count, name: known?.title else name, model }
+}
+
+// Only chooses which advice to give. In SMILES, even if it's aromatic, three or more letters in a
+// row of one case are all atoms, so any other such run is taken for a word.
+fn is_like_name(text: Str) -> Bool {
+  text.bytes.chunks_by(byte => (byte is 'a'..='z', byte is 'A'..='Z')).any(run => {
+    run.size >= 3 and run.any(byte => byte.is_letter() and not begins_a_symbol(byte))
+  })
+}
+
+fn begins_a_symbol(letter: u8) -> Bool {
+  Element.all.any(element => element.symbol[0] == letter.upper_ascii())
 }
 
 fn parse_count(text: Str) -> Size? {

@@ -18,7 +18,7 @@ test "mistakes are refused" {
   expect parse(each("", " ", "water +", "+ water", "2")) fails :missing_molecule
   expect parse(each("0 water", "99999999999999999999 water")) fails :bad_count(_)
   expect parse("2 watter") fails :unknown_name("watter")
-  expect parse("-1 water") fails :bad_smiles(_, :expected_atom)
+  expect parse("-1 water") fails :unknown_name("-1 water")
   expect parse("[NH4+]") fails :bad_smiles(_, :unclosed_bracket)
 }
 

@@ -14,7 +14,7 @@ pub type Problem =
 pub fn Problem.message(self) -> Text {
   match self {
     :expected_atom => "expected an atom that the kit has, such as C, Cl or [H]"
-    :aromatic => "write aromatic rings with double bonds, as in C1=CC=CC=C1"
+    :aromatic => "write atoms in capitals and aromatic rings with double bonds, as in C1=CC=CC=C1"
     :unclosed_bracket => "expected ], since a card can't show charges or stereo marks"
     :unmatched_parenthesis => "the parentheses don't match"
     :unclosed_ring => "a ring is never closed"
