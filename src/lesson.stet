@@ -36,6 +36,10 @@ pub fn Lesson.plan(start: Model, target: Model, max_work: Size) -> Lesson {
   }
 
   // The parts check is as `checked_matching` has it.
+  claim before OldModule.check_parts(from, to) {
+    old_module.are_symbols(from, start) and old_module.are_symbols(to, target)
+  }
+
   claim if succeeds { parts.are_same(start, target) }
   claim if fails DifferentParts(found) {
     not parts.are_same(start, target) and parts.are_listed(found.mismatches, start, target)

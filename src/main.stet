@@ -87,6 +87,10 @@ fn run(options: Options) {
     any Lesson.plan(_, _, _) failed DifferentParts(parts) { message == describe(parts) }
   }
 
+  // A card is only refused if a side can't be read, no lesson can be planned or the write fails.
+  claim fails == (side.parse failed _ or Lesson.plan failed _ or io.write_stdout failed _)
+  claim before side.parse(text) { text == options.start or text == options.target }
+
   start = read_side("START", options.start)
   target = read_side("TARGET", options.target)
   lesson = Lesson.plan(start.model, target.model, options.effort * work_per_effort) catch e {
@@ -114,6 +118,8 @@ fn main() -> u8 {
   }
 
   claim (result == 0) == run returned _
+  claim not cli.read<Options> returned _ or run called
+  claim every run(_) failed failure { result == failure.trouble.exit_code }
 
   options = cli.read<Options>("rebuild") catch e { return cli.report(e) }
   run(options) catch failure {

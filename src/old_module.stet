@@ -15,11 +15,14 @@ pub data DifferentParts { mismatches: List<Mismatch> }
 pub data WrongPartsCheck {}
 pub data WrongMatching {}
 
+pub spec fn are_symbols(sent: [Text], model: Model) -> Bool {
+  sent.size == model.balls.size and every at, ball in model.balls { sent[at] == ball.symbol }
+}
+
 // Whether `sent` has each ball's symbol and each stick, so that a double bond is in it twice.
 pub spec fn describes(sent: OldModel, model: Model) -> Bool {
-  sent.elements.size == model.balls.size
+  are_symbols(sent.elements, model)
     and sent.sticks.size == model.sticks.size
-    and every at, ball in model.balls { sent.elements[at] == ball.symbol }
     and every at, stick in model.sticks { sent.sticks[at] == (stick.low, stick.high) }
 }
 
@@ -29,6 +32,10 @@ pub fn checked_matching(start: Model, target: Model) -> Matching {
   claim if succeeds { result.fits(start, target) }
   claim if succeeds {
     last OldModule.match_atoms returned atom_of and result.atom_of == atom_of
+  }
+
+  claim before OldModule.check_parts(from, to) {
+    are_symbols(from, start) and are_symbols(to, target)
   }
 
   claim before OldModule.match_atoms(from, to) { describes(from, start) and describes(to, target) }
