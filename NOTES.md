@@ -7,6 +7,15 @@
   follows the usual school kits, with the roomier ball where they sell two.
 - **What does the parts check cover?** The balls. A rebuild may leave sticks over or need spare
   ones, and the card says so.
+- **Should `CO` and `NO` be refused?** They're read as SMILES, for methanol and hydroxylamine.
+  Someone who means the gases is only told that the hydrogens differ. But both are good SMILES.
+- **Are the two ways to place a benzene ring's double bonds one molecule?** Here they aren't, since
+  their sticks differ. So "salicylic acid" to `OC1=C(C(=O)O)C=CC=C1` takes 4 moves, and "No card can
+  take fewer moves" is about the rings as they're written.
+- **Should a rebuild that's repeated many times be planned once and copied?** Here it's searched
+  whole. Making 40 aspirins stops early at 626 moves, where 40 copies of one card take 160.
+- **Is there a largest lesson?** None is set, so a mistyped count can use up the memory. A million
+  waters on each side take a minute and a gigabyte.
 
 ## Rules that must always hold
 1. If I follow a card, I end with exactly the target's bonds, and I'm never told to pull a stick
@@ -28,6 +37,8 @@
 - Glucose and fructose are built as rings of six and five atoms. In aspirin and salicylic acid, the
   two ring carbons that carry groups are joined by one stick.
 - Names ignore case and extra spaces. SMILES is case-sensitive.
+- A molecule that can't be read is called an unknown name if it has a word that can't be atoms, and
+  the names are then listed. Otherwise the message says what's wrong with it as SMILES.
 - The same arguments always give the same card.
 - The old card's moves depend on the order that the molecules and their atoms are written in.
 - The number of molecules has no limit but memory. With thousands of them the search may stop

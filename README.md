@@ -72,7 +72,8 @@ The moves of every card, new or old:
 - The new card has no more moves than the old one. That one is made from Python's own matching, and
   has no move that another undoes. The Python glue is sent every ball and stick of the two sides.
 
-The printed card, apart from how its title and molecules are indented and broken into lines:
+The printed card, up to the step that indents its title and molecules and breaks them into lines.
+That this step loses nothing is only tested.
 - It's for the two sides that were asked for, and its steps are those moves, numbered in order.
 - Each ball's label has its element's symbol, and no two labels are alike.
 - It lists exactly the start's bonds, and under "You now have" exactly the target's, between the
@@ -84,8 +85,9 @@ The printed card, apart from how its title and molecules are indented and broken
 The parts:
 - Sides with different balls get no card, and sides with the same balls are never told they differ.
 - The message names every element that differs and no other, with its true count on each side.
-- If Python's two answers are right, sides with the same balls aren't refused, and others get that
-  message.
+  Copying it to standard error is only tested.
+- If both sides can be read and Python's two answers are right, sides with different balls get that
+  message, and others get a card unless it can't be written.
 
 ## What's checked on every run
 - Python's parts check gives the right answer, and its matching pairs each ball with one atom of its
@@ -96,9 +98,10 @@ It's proved that no card can be made without these checks, but not that they alw
 
 ## What's only tested
 - That a search which runs to the end finds the shortest card. It's compared with trying every
-  matching, on small random and symmetric models. So are its proposals, its limit and the atoms
-  that it skips. Of these, it's only proved that a pair which is ruled out costs more than a whole
-  assignment without one.
+  matching, on small random and symmetric models. So are each of its two stages, its proposals, its
+  limit and the atoms that it skips. Of these, it's only proved that a pair which is ruled out costs
+  more than a whole assignment without one.
+- That it runs to the end on classroom rebuilds, including fats with any three common tails.
 - Reading the two sides. Random molecules are read back from their SMILES. Each name's bonds are
   compared with a structure that's written by hand in test/textbook.py, so a new name needs one.
 - That the program's table of holes is the one above.
