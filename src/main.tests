@@ -1,6 +1,8 @@
+import random
 import system { FakeEnv, FakeLog, FakeStdout }
 import ./old_module { OldModule }
 import ./parts { Mismatch }
+import ./plain { Terms }
 
 with Env = FakeEnv.new(), Log = FakeLog.new(), Stdout, Console = FakeStdout.new()
 
@@ -242,6 +244,21 @@ test "a repeated lesson keeps its own card if copies would take more moves" {
     This card is for rebuilding models. It doesn't show how a real reaction goes.
 
     """
+}
+
+fn printed_moves(start: Terms, target: Terms, effort: Int) -> Int {
+  Stdout.out.clear()
+  expect rebuild(["--effort", "{effort}", plain.written(start), plain.written(target)]) == 0
+  Stdout.out.lines().count(line => line.contains(" a stick between "))
+}
+
+test "any lesson that's repeated k times takes at most k times the moves" {
+  var rng = random.new(each(0..100))
+  (start, target) = plain.random_single_lesson(edit rng)
+  times = 2 + rng.below(11)
+  effort = rng.below(2)
+  expect printed_moves(plain.repeated(start, times), plain.repeated(target, times), effort)
+    <= times * printed_moves(start, target, effort)
 }
 
 test "a card says when it needs more sticks" {

@@ -133,3 +133,40 @@ pub fn shuffled(model: Model, edit rng: random.Rng) -> Model {
   sticks = model.sticks.map(stick => Stick.between(places[stick.low], places[stick.high]))
   Model.of(balls, sticks) catch _ { panic("each ball keeps its sticks") }
 }
+
+// A side's terms, each with its count and its molecule.
+pub type Terms = List<(Int, Text)>
+
+const rebuilds: List<(Terms, Terms)> = [
+  ([(1, "CCO")], [(1, "OCC")]),
+  ([(1, "butane")], [(1, "isobutane")]),
+  ([(1, "fructose")], [(1, "glucose")]),
+  ([(1, "nitrogen")], [(2, "[N]")]),
+  ([(3, "ethyne")], [(1, "benzene")]),
+  ([(2, "hydrogen"), (1, "oxygen")], [(2, "water")]),
+  ([(2, "[Na]"), (2, "water")], [(2, "[Na]O"), (1, "hydrogen")]),
+  ([(1, "butane"), (1, "OCCO")], [(1, "propane"), (1, "OCCCO")]),
+  ([(1, "acetic acid"), (1, "ethanol")], [(1, "ethyl acetate"), (1, "water")]),
+]
+
+// Mixes one rebuild with up to two of another, and writes each side's terms in any order. The two
+// sides have the same balls, and their counts have no common divisor.
+pub fn random_single_lesson(edit rng: random.Rng) -> (Terms, Terms) {
+  var start = Terms(), target = Terms()
+  for times in [1, rng.below(3)] {
+    if times == 0 { continue }
+    (from, to) = rebuilds[rng.below(rebuilds.size)]
+    start.append(repeated(from, times))
+    target.append(repeated(to, times))
+  }
+
+  rng.shuffle(edit start)
+  rng.shuffle(edit target)
+  if rng.below(2) == 0 { (start, target) } else { (target, start) }
+}
+
+pub fn repeated(terms: Terms, times: Int) -> Terms {
+  terms.map(((count, name)) => (count * times, name))
+}
+
+pub fn written(terms: Terms) -> Text { terms.map(((count, name)) => "{count} {name}").join(" + ") }
