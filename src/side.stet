@@ -17,7 +17,11 @@ pub spec fn sticks_in(molecules: [Molecule], stick: Stick) -> Int {
   molecules.sum(molecule => order_in(molecule.bonds, stick))
 }
 
+// A molecule as it was written, with its count.
+pub data Term { count: Size, name: Text, model: Model } where count > 0, model.balls.size > 0
+
 pub type Side {
+  pub readonly terms: List<Term>,
   pub readonly title: Text,
   pub readonly molecules: List<Molecule>,
   pub readonly model: Model,
@@ -57,11 +61,15 @@ fn formula_hint(text: Str) -> Str {
 
 fn names() -> Text { Known.all.map(known => known.title).join(", ") }
 
-type Term { count: Size, name: Text, model: Model } where model.balls.size > 0
-
 pub fn parse(text: Str) -> Side {
   var terms = List<Term>()
   for term in text.split('+') { terms.push(parse_term(term.trim())) }
+  Side.of(terms)
+}
+
+// The balls are in the order of the terms, one molecule after another.
+pub fn Side.of(terms: [Term]) -> Side {
+  claim result.terms == terms
 
   var balls = List<Element>(), sticks = List<Stick>(), molecules = List<Molecule>()
   for term in terms {
@@ -83,7 +91,7 @@ pub fn parse(text: Str) -> Side {
     .map(term => if term.count == 1 { term.name } else { "{term.count} {term.name}" })
     .join(" + ")
   model = Model.of(balls, sticks) catch _ { panic("each molecule fits its own holes") }
-  Side { title, molecules, model }
+  Side { terms, title, molecules, model }
 }
 
 const digits = ascii_set("0123456789")
