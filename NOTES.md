@@ -12,8 +12,6 @@
 - **Are the two ways to place a benzene ring's double bonds one molecule?** Here they aren't, since
   their sticks differ. So "salicylic acid" to `OC1=C(C(=O)O)C=CC=C1` takes 4 moves, and "No card can
   take fewer moves" is about the rings as they're written.
-- **Should a rebuild that's repeated many times be planned once and copied?** Here it's searched
-  whole. Making 40 aspirins stops early at 626 moves, where 40 copies of one card take 160.
 - **Is there a largest lesson?** None is set, so a mistyped count can use up the memory. A million
   waters on each side take a minute and a gigabyte.
 
@@ -26,6 +24,9 @@
 5. If the two sides don't use the same balls, I'm told which differ, and I get no card.
 6. A card only says that no shorter one exists if that's so.
 7. A card never claims to show how the real reaction happens.
+8. If k is the greatest number that divides every count, my lesson never takes more than k times the
+   moves of the single lesson, which has each count divided by k. Rules 1 to 7 hold for a card of
+   copies too.
 
 ## Other rules that a user would notice
 - Every pull comes before any add.
@@ -41,5 +42,7 @@
   the names are then listed. Otherwise the message says what's wrong with it as SMILES.
 - The same arguments always give the same card.
 - The old card's moves depend on the order that the molecules and their atoms are written in.
+- On a card of copies, the first copy has the first share of each term's molecules on each side, the
+  second copy the second share, and so on. The old card is still the old module's for the whole.
 - The number of molecules has no limit but memory. With thousands of them the search may stop
   before it has begun, and the card may be the old one.

@@ -57,10 +57,19 @@ old module's parts check or matching is wrong, or the card can't be written.
 It's a branch and bound that skips interchangeable atoms. Most classroom rebuilds, such as burning
 sucrose or splitting a fat with water, finish in a fraction of a second with the fewest moves. A
 harder one, such as making biodiesel, may stop after a few seconds. It then prints the best card so
-far, and says that there may be a shorter one. `--effort` is 100 by default. More searches longer,
-though a lesson that repeats one rebuild many times is better printed for a single copy:
+far, and says that there may be a shorter one. `--effort` is 100 by default. More searches longer:
 
     tmp/main --effort 500 "glucose" "2 ethanol + 2 carbon dioxide"
+
+If every count on both sides has a common divisor, the *single lesson* is searched too, at the same
+effort. It has each count divided by the greatest such divisor, k. If k copies of its card take fewer
+moves than the card for the whole, the copies are printed. So "60 glucose" to "30 sucrose + 30 water"
+takes 30 times 8 moves. Copies of a shortest card needn't be the shortest, so they say that the
+search stopped early, unless they have no moves.
+
+Counts with no common divisor are only searched whole. So "61 glucose" to
+"30 sucrose + 30 water + glucose" may get a much longer card. A molecule with no count has the
+count 1.
 
 ## What's proved
 The proofs begin with the two sides as they were read, and end with the text that's printed. They

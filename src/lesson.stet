@@ -4,17 +4,42 @@ import ./kit { Model }
 import ./matching { Matching }
 import ./old_module { DifferentParts, OldModule, WrongMatching, WrongPartsCheck }
 import ./parts
+import ./repeats
 import ./search
+import ./side { Side }
 
 pub type Lesson {
   pub readonly card: Card,
   pub readonly old_card: Card,
-  pub readonly is_shortest: Bool,  // false if the search stopped before it could tell
+  pub readonly is_shortest: Bool,  // false for copies, and after a search that stopped early
 }
   // The card never takes more moves than the old one.
   claim @card.moves.size <= @old_card.moves.size
 
-pub fn Lesson.plan(start: Model, target: Model, max_work: Size) -> Lesson {
+// Searches the whole lesson. If its counts have a common divisor, this also searches the single
+// lesson, and uses copies of that one's card if they take fewer moves.
+pub fn Lesson.plan(start: Side, target: Side, max_work: Size) -> Lesson {
+  whole = Lesson.search(start.model, target.model, max_work)
+  copies = repeats.copy_count(start, target)
+  if copies <= 1 { return whole }
+
+  single = Lesson.search(
+    repeats.single(start, copies).model,
+    repeats.single(target, copies).model,
+    max_work,
+  )
+  moves = copies * single.card.moves.size
+  if moves >= whole.card.moves.size { return whole }
+
+  card =
+    Card(start.model, target.model, repeats.copied(single.card.matching, start, target, copies))
+  if card.moves.size != moves { panic("each copy takes the single lesson's moves") }
+
+  // Copies of a shortest card needn't be the shortest, since a shorter one may mix their balls.
+  Lesson { card, old_card: whole.old_card, is_shortest: false }
+}
+
+fn Lesson.search(start: Model, target: Model, max_work: Size) -> Lesson {
   claim if succeeds { result.card.start == start and result.card.target == target }
   claim if succeeds {
     result.old_card.start == start and result.old_card.target == target

@@ -3,7 +3,7 @@ import ./plain
 import ./side
 
 test "the old card is kept if the search stops before it does as well" {
-  lesson = Lesson.plan(side.parse("CCO").model, side.parse("OCC").model, 0)
+  lesson = Lesson.search(side.parse("CCO").model, side.parse("OCC").model, 0)
   expect lesson.card == lesson.old_card and lesson.card.moves.is_empty()
 }
 
@@ -15,7 +15,7 @@ test "wherever the search stops, a card that's called the shortest is" {
     target = plain.random_model(parts, edit rng)
     fewest = plain.fewest_moves(start, target)
     for max_work in 0..3000 by 130 {
-      lesson = Lesson.plan(start, target, max_work)
+      lesson = Lesson.search(start, target, max_work)
       expect fewest <= lesson.card.moves.size <= lesson.old_card.moves.size
       if lesson.is_shortest {
         expect lesson.card.moves.size == fewest
@@ -27,4 +27,28 @@ test "wherever the search stops, a card that's called the shortest is" {
   }
 
   expect stopped > 100 and finished > 100
+}
+
+test "a repeated lesson's card is the one for the whole, unless copies take fewer moves" {
+  var rng = random.new(6), kept = 0, copied = 0
+  for _ in 0..100 {
+    (from, to) = plain.random_single_lesson(edit rng)
+    copies = 1 + rng.below(6)
+    max_work = rng.below(200_000)
+    start = side.parse(plain.written(plain.repeated(from, copies)))
+    target = side.parse(plain.written(plain.repeated(to, copies)))
+    whole = Lesson.search(start.model, target.model, max_work)
+    single = Lesson.plan(side.parse(plain.written(from)), side.parse(plain.written(to)), max_work)
+    lesson = Lesson.plan(start, target, max_work)
+    if copies * single.card.moves.size < whole.card.moves.size {
+      expect lesson.card.matching == repeats.copied(single.card.matching, start, target, copies)
+      expect lesson.old_card == whole.old_card and not lesson.is_shortest
+      copied += 1
+    } else {
+      expect lesson == whole
+      kept += 1
+    }
+  }
+
+  expect kept > 10 and copied > 10
 }

@@ -79,7 +79,7 @@ fn run(options: Options) {
 
   // Sides are said to differ just if the parts check found that they do, and by what it found.
   claim before Lesson.plan(from, to, _) {
-    from == side.parse(options.start).model and to == side.parse(options.target).model
+    from == side.parse(options.start) and to == side.parse(options.target)
   }
 
   claim (fails Failure { trouble: :different_parts, .. }) == Lesson.plan failed DifferentParts(_)
@@ -93,7 +93,7 @@ fn run(options: Options) {
 
   start = read_side("START", options.start)
   target = read_side("TARGET", options.target)
-  lesson = Lesson.plan(start.model, target.model, options.effort * work_per_effort) catch e {
+  lesson = Lesson.plan(start, target, options.effort * work_per_effort) catch e {
     fail match e {
       DifferentParts(parts) => Failure { trouble: :different_parts, message: describe(parts) }
       WrongPartsCheck(_) => Failure {

@@ -246,6 +246,12 @@ test "a repeated lesson keeps its own card if copies would take more moves" {
     """
 }
 
+test "copies that have no moves are called the shortest" {
+  expect rebuild(["--effort", "1", "200 fructose", "200 C(O)C1C(O)C(O)C(O)(CO)O1"]) == 0
+  expect Stdout.out.contains("\nMoves: 0, which is ")
+  expect Stdout.out.contains("No card can take fewer moves.")
+}
+
 fn printed_moves(start: Terms, target: Terms, effort: Int) -> Int {
   Stdout.out.clear()
   expect rebuild(["--effort", "{effort}", plain.written(start), plain.written(target)]) == 0
@@ -286,6 +292,11 @@ test "different parts are named, and no card is printed" {
   ]
 }
 
+test "different parts are counted for the whole of a repeated lesson" {
+  expect rebuild(["3 hydrogen + 3 oxygen", "3 water"]) == 1
+  expect Log.lines[0].ends_with("but O is 6 in the start and 3 in the target")
+}
+
 test "a mistake in a molecule says which side it's on" {
   expect rebuild(["water", "C#O"]) == 2 and Stdout.out == ""
   expect Log.lines == [
@@ -312,6 +323,12 @@ test "someone who types an unknown name with a capital is shown the names" {
 test "a wrong answer from the old module gives no card" {
   OldModule.match_atoms.answer_next([1, 0, 2])
   expect rebuild(["water", "water"]) == 3 and Stdout.out == ""
+}
+
+test "a wrong answer from the old module about the single lesson gives no card" {
+  OldModule.match_atoms.answer_next([0, 1, 2, 3, 4, 5])
+  OldModule.match_atoms.answer_next([1, 0, 2])
+  expect rebuild(["2 water", "2 water"]) == 3 and Stdout.out == ""
 }
 
 test "sides with the same balls aren't told that they differ, even if the old module says so" {

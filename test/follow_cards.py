@@ -135,6 +135,10 @@ for start, target in CLASSROOM:
 for start, target in TOO_LARGE:
     assert not follow(start, target)[1], (start, target)
 
+# A repeated lesson takes no more moves than copies of its single lesson.
+assert follow("60 glucose", "30 sucrose + 30 water") == (240, False)
+assert follow("40 salicylic acid + 40 CC(=O)OC(C)=O", "40 aspirin + 40 acetic acid") == (160, False)
+
 # The program lists its names when it's given one that it doesn't know.
 known = rebuild("unobtainium", "water").stderr.split("or one of: ")[1].strip().split(", ")
 assert known == sorted(NAMED), known
