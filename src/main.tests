@@ -305,6 +305,19 @@ test "a mistake in a molecule says which side it's on" {
   ]
 }
 
+test "a side with too many balls is refused, before the parts check" {
+  large = each("50000 hydrogen + [H]", "33334 water", "99999999999999999999 water")
+  (name, start, target) = each(("START", large, "water"), ("TARGET", "water", large))
+  expect rebuild([start, target]) == 2 and Stdout.out == ""
+  expect Log.lines == ["rebuild: {name}: a side may have 100000 balls at most, hydrogens included"]
+  expect OldModule.check_parts never called
+}
+
+test "a side may have exactly 100000 balls" {
+  expect rebuild(["50000 hydrogen", "water"]) == 1 and Stdout.out == ""
+  expect Log.lines[0].contains("H is 100000 in the start")
+}
+
 test "someone who types a formula is told why it's refused" {
   expect rebuild([each("H2O", "O2", "CO2", "NaCl"), "water"]) == 2
   expect Log.lines[0].ends_with("A formula such as H2O doesn't give the bonds, so it isn't read.")
