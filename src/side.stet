@@ -3,6 +3,8 @@ import ./catalog { Known }
 import ./kit { Bond, Element, Model, Stick, order_in }
 import ./smiles
 
+const max_balls = 100_000
+
 // A molecule has the balls from `first` up to `end` of its side's model.
 pub data Molecule { name: Text, first: Size, end: Size, bonds: List<Bond> }
 
@@ -20,12 +22,15 @@ pub spec fn sticks_in(molecules: [Molecule], stick: Stick) -> Int {
 // A molecule as it was written, with its count.
 pub data Term { count: Size, name: Text, model: Model } where count > 0, model.balls.size > 0
 
+spec fn ball_count(terms: [Term]) -> Int { terms.sum(term => term.count * term.model.balls.size) }
+
 pub type Side {
   pub readonly terms: List<Term>,
   pub readonly title: Text,
   pub readonly molecules: List<Molecule>,
   pub readonly model: Model,
 }
+  claim @model.balls.size == ball_count(@terms) and @model.balls.size <= max_balls
   claim every molecule in @molecules { molecule.is_within(@model.balls.size) }
 
   // The card shows the molecules' bonds and is planned from the model's sticks, so they must agree.
@@ -69,14 +74,18 @@ pub fn parse(text: Str) -> Side {
 
 // The balls are in the order of the terms, one molecule after another.
 pub fn Side.of(terms: [Term]) -> Side {
+  // Only this function takes memory in proportion to a count, so callers have to check them first.
+  proved require ball_count(terms) <= max_balls
   claim result.terms == terms
 
   var balls = List<Element>(), sticks = List<Stick>(), molecules = List<Molecule>()
-  for term in terms {
+  for at, term in terms {
+    invariant balls.size == ball_count(terms[..at])
     invariant every molecule in molecules { molecule.is_within(balls.size) }
     invariant every stick: Stick { sticks_in(molecules, stick) == sticks.count_of(stick) }
 
-    for _ in 0..term.count {
+    for made in 0..term.count {
+      invariant balls.size == ball_count(terms[..at]) + made * term.model.balls.size
       invariant every stick: Stick { sticks_in(molecules, stick) == sticks.count_of(stick) }
 
       first = balls.size
