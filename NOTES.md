@@ -12,8 +12,6 @@
 - **Are the two ways to place a benzene ring's double bonds one molecule?** Here they aren't, since
   their sticks differ. So "salicylic acid" to `OC1=C(C(=O)O)C=CC=C1` takes 4 moves, and "No card can
   take fewer moves" is about the rings as they're written.
-- **Is there a largest lesson?** None is set, so a mistyped count can use up the memory. A million
-  waters on each side take a minute and a gigabyte.
 
 ## Rules that must always hold
 1. If I follow a card, I end with exactly the target's bonds, and I'm never told to pull a stick
@@ -27,6 +25,7 @@
 8. If k is the greatest number that divides every count, my lesson never takes more than k times the
    moves of the single lesson, which has each count divided by k. Rules 1 to 7 hold for a card of
    copies too.
+9. No count that I can type makes the program run out of memory.
 
 ## Other rules that a user would notice
 - Every pull comes before any add.
@@ -44,5 +43,7 @@
 - The old card's moves depend on the order that the molecules and their atoms are written in.
 - On a card of copies, the first copy has the first share of each term's molecules on each side, the
   second copy the second share, and so on. The old card is still the old module's for the whole.
-- The number of molecules has no limit but memory. With thousands of them the search may stop
-  before it has begun, and the card may be the old one.
+- With thousands of molecules the search may stop before it has begun, and the card may be the old
+  one.
+- A side's size is checked once all its molecules are read, and before the parts check. The start is
+  read first.

@@ -50,8 +50,11 @@ read, so `CO` is methanol, and the card shows each molecule's formula for you to
 | 5 | P |
 | 6 | S |
 
-The exit code is 1 if the sides have different balls, 2 for a mistake in the arguments, and 3 if the
-old module's parts check or matching is wrong, or the card can't be written.
+A side may have 100000 balls at most, hydrogens included.
+
+The exit code is 1 if the sides have different balls, 2 for a mistake in the arguments or a side
+that's too large, and 3 if the old module's parts check or matching is wrong, or the card can't be
+written.
 
 ## The search
 It's a branch and bound that skips interchangeable atoms. Most classroom rebuilds, such as burning

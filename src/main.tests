@@ -306,11 +306,17 @@ test "a mistake in a molecule says which side it's on" {
 }
 
 test "a side with too many balls is refused, before the parts check" {
-  large = each("50000 hydrogen + [H]", "33334 water", "99999999999999999999 water")
+  large =
+    each("50000 hydrogen + [H]", "33334 water", "1000000000 water", "99999999999999999999 water")
   (name, start, target) = each(("START", large, "water"), ("TARGET", "water", large))
   expect rebuild([start, target]) == 2 and Stdout.out == ""
   expect Log.lines == ["rebuild: {name}: a side may have 100000 balls at most, hydrogens included"]
   expect OldModule.check_parts never called
+}
+
+test "if both sides have too many balls, the start is named" {
+  expect rebuild(["1000000000 water", "1000000000 water"]) == 2 and Stdout.out == ""
+  expect Log.lines == ["rebuild: START: a side may have 100000 balls at most, hydrogens included"]
 }
 
 test "a side may have exactly 100000 balls" {

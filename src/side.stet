@@ -41,6 +41,7 @@ pub type Side {
 pub type Problem =
   | missing_molecule
   | bad_count(term: Text)
+  | too_many_balls
   | unknown_name(name: Text)
   | bad_smiles(text: Text, problem: smiles.Problem)
 
@@ -48,6 +49,7 @@ pub fn Problem.message(self) -> Text {
   match self {
     :missing_molecule => "expected molecules with + between them, as in \"methane + 2 O=O\""
     :bad_count(term) => "\"{term}\" has a count that's zero or too large"
+    :too_many_balls => "a side may have {max_balls} balls at most, hydrogens included"
     :unknown_name(name) => "no molecule is named \"{name}\". Use SMILES, or one of: {names()}"
     :bad_smiles(text, problem) =>
       "\"{text}\" is neither a known name nor usable SMILES: {problem.message()}."
@@ -69,7 +71,23 @@ fn names() -> Text { Known.all.map(known => known.title).join(", ") }
 pub fn parse(text: Str) -> Side {
   var terms = List<Term>()
   for term in text.split('+') { terms.push(parse_term(term.trim())) }
+  if has_too_many_balls(terms) { fail Problem.too_many_balls }
   Side.of(terms)
+}
+
+fn has_too_many_balls(terms: [Term]) -> Bool {
+  claim result == (ball_count(terms) > 100_000)
+
+  var room = max_balls
+  for at, term in terms {
+    invariant 0 <= room and room == max_balls - ball_count(terms[..at])
+
+    // Dividing can't overflow, however large the count is.
+    if term.count > room / term.model.balls.size { return true }
+    room -= term.count * term.model.balls.size
+  }
+
+  false
 }
 
 // The balls are in the order of the terms, one molecule after another.
@@ -113,8 +131,10 @@ fn parse_term(term: Str) -> Term {
   count = if count_end == 0 {
     1
   } else {
-    parse_count(term[..count_end]) else fail Problem.bad_count(term)
+    parse_count(term[..count_end]) else fail Problem.too_many_balls
   }
+
+  if count == 0 { fail Problem.bad_count(term) }
 
   known = catalog.find(name)
   model = smiles.parse(known?.smiles else name) catch e {
@@ -136,10 +156,8 @@ fn begins_a_symbol(letter: u8) -> Bool {
   Element.all.any(element => element.symbol[0] == letter.upper_ascii())
 }
 
-fn parse_count(text: Str) -> Size? {
-  count = try Size.of(try text.to_int())
-  if count > 0 { count } else { none }
-}
+// `text` is all digits, so this is only none for a count that's too large to hold.
+fn parse_count(text: Str) -> Size? { Size.of(try text.to_int()) }
 
 // Returns a formula such as C2H6O.
 pub fn formula(balls: [Element]) -> Text {

@@ -16,7 +16,7 @@ test "each name has its textbook formula" {
 
 test "mistakes are refused" {
   expect parse(each("", " ", "water +", "+ water", "2")) fails :missing_molecule
-  expect parse(each("0 water", "99999999999999999999 water")) fails :bad_count(_)
+  expect parse(each("0 water", "000 water")) fails :bad_count(_)
   expect parse("2 watter") fails :unknown_name("watter")
   expect parse("-1 water") fails :unknown_name("-1 water")
   expect parse("[NH4+]") fails :bad_smiles(_, :unclosed_bracket)
@@ -33,4 +33,29 @@ test "aromatic SMILES is refused as aromatic, whichever atom it starts at" {
   ring = each("c1ccccc1", "c1ccncc1", "n1cccc1", "c1ccsc1", "c1cc[nH]c1")
   after = each("", "O", "Cl")
   expect parse(before + ring + after) fails :bad_smiles(_, :aromatic)
+}
+
+test "a count of any size is refused, wherever its product or sum would overflow" {
+  count = each(
+    "1000000000",
+    "{1 << 56}",
+    "{(1 << 56) + 1}",
+    "{Int.max_value()}",
+    "6148914691236517206",  // Times three, this wraps around to 2.
+    "99999999999999999999",
+    "9".repeat(1000),
+  )
+  expect parse(each("", "water + ", "{count} water + ") + "{count} water") fails :too_many_balls
+}
+
+test "a side is refused just if its balls, with their hydrogens, are more than 100000" {
+  (name, balls) = each(("water", 3), ("sucrose", 45), ("C".repeat(100), 302))
+  count = 99_999 / balls
+  left = 100_000 - count * balls
+  expect parse("{count} {name} + {left} [H]").model.balls.size == 100_000
+  expect parse("{count} {name} + {left + 1} [H]") fails :too_many_balls
+}
+
+test "one molecule can have too many balls" {
+  expect parse("C".repeat(33_333)) fails :too_many_balls
 }
