@@ -183,3 +183,10 @@ fn gain_of(search: Search, ours: Size, theirs: Size) -> Gain {
     ends.of_hub(search.target, search.target_anchors, theirs),
   )
 }
+
+// The table of costs has four bytes for every two hubs of one element, so "100000 [C]" would need
+// 40 GB. This is the smallest table that's too large.
+test "the search stops before it makes a table that's too large, whatever work it's allowed" {
+  model = side.parse("10001 [C]").model
+  expect not best_matching(model, model, 1_000_000_000_000_000).is_complete
+}
