@@ -1,6 +1,9 @@
 # Notes
 
 ## Open questions about the spec
+- **May a very large lesson stop early at any effort?** Searching 100000 carbons would take 40 GB,
+  which breaks rule 9. So the search doesn't begin if a side has more than 10000 balls of one element
+  that has two or more holes. That can only change a card if `--effort` is above 4000.
 - **How is a molecule written?** The spec doesn't say. It's a common name or plain SMILES here.
 - **What's one move?** Pulling or adding one stick. So a double bond takes two moves to break.
 - **How many holes has a ball?** Kits differ, and the spec names none. The table in src/kit.stet

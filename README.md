@@ -64,6 +64,8 @@ far, and says that there may be a shorter one. `--effort` is 100 by default. Mor
 
     tmp/main --effort 500 "glucose" "2 ethanol + 2 carbon dioxide"
 
+To save memory, no effort searches more than 10000 balls of one element that has two or more holes.
+
 If every count on both sides has a common divisor, the *single lesson* is searched too, at the same
 effort. It has each count divided by the greatest such divisor, k. If k copies of its card take fewer
 moves than the card for the whole, the copies are printed. So "60 glucose" to "30 sucrose + 30 water"

@@ -16,6 +16,10 @@ import ./symmetry
 // The first stage gets one of this many parts of the work.
 const work_parts = 10
 
+// A proposal's table of costs grows as the square of one element's hubs, and takes 400 MB for this
+// many. No count may use up the memory, so the search stops sooner than make a larger one.
+const max_hubs = 10_000
+
 type Search {
   start: Frame,
   target: Frame,
@@ -118,7 +122,9 @@ fn limit_of(banked: Int, pairs: [Pair]) -> Int {
 fn Search.pay_for_proposal(edit self) -> Bool {
   var work = 16.0 * F64(@start.hubs.size)
   for element in Element.all {
-    size = F64(unmatched(@start, @start_anchors, element).size)
+    hubs = unmatched(@start, @start_anchors, element).size
+    if hubs > max_hubs { @ran_out = true }
+    size = F64(hubs)
     work += size * size * (1.0 + size / 256.0)
   }
 

@@ -190,3 +190,9 @@ test "the search stops before it makes a table that's too large, whatever work i
   model = side.parse("10001 [C]").model
   expect not best_matching(model, model, 1_000_000_000_000_000).is_complete
 }
+
+test "the largest table that's allowed can be paid for" {
+  largest = Frame.of(side.parse("10000 [C] + 10000 [O] + 20000 [H]").model)
+  var search = Search.new(largest, largest, 1_000_000_000_000_000)
+  expect search.pay_for_proposal()
+}

@@ -99,9 +99,9 @@ def check_heading(card, title, balls, sticks_at_start, sticks_at_end):
     assert int(count) + int(more) - int(left) == sticks_at_end, card
 
 
-def follow(start, target):
+def follow(start, target, *options):
     """Returns the number of moves, and whether the card says that none is shorter."""
-    card = card_for(start, target)
+    card = card_for(*options, start, target)
     balls, sticks = read_model(card, "label the balls:", start)
     used = Counter(ball for stick in sticks.elements() for ball in stick)
     sticks_at_start = sticks.total()
@@ -139,6 +139,10 @@ for start, target in TOO_LARGE:
 assert follow("60 glucose", "30 sucrose + 30 water") == (240, False)
 assert follow("40 salicylic acid + 40 CC(=O)OC(C)=O", "40 aspirin + 40 acetic acid") == (160, False)
 
+# These have the most balls that a side may, and the second has the greatest effort too.
+assert follow("20000 hydrogen + 20000 water", "20000 water + 20000 hydrogen") == (0, True)
+assert follow("99999 [C] + [C]", "50000 [C][C]", "--effort", "1000000000") == (50000, False)
+
 # The program lists its names when it's given one that it doesn't know.
 known = rebuild("unobtainium", "water").stderr.split("or one of: ")[1].strip().split(", ")
 assert known == sorted(NAMED), known
@@ -147,6 +151,11 @@ for name in NAMED:
     for other in NAMED:
         assert are_alike(molecule(name), molecule(other)) == (name == other), (name, other)
 
-for arguments, exit_code in (("water", "oxygen"), 1), (("H2O", "water"), 2), (("water",), 2):
+for arguments, exit_code in [
+    (("water", "oxygen"), 1),
+    (("H2O", "water"), 2),
+    (("water",), 2),
+    (("1000000000 water", "1000000000 water"), 2),
+]:
     done = rebuild(*arguments)
     assert (done.returncode, done.stdout) == (exit_code, "") and done.stderr, done

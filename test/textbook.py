@@ -53,6 +53,8 @@ FAT = f"{FAT_TAIL}C(=O)OCC(OC(=O){FAT_TAIL})COC(=O){FAT_TAIL}"
 _STEARATE = "O-C(=O)" + "-CH2" * 16 + "-CH3"
 
 SMILES = {
+    "[C]": "C",
+    "[C][C]": "C-C",
     "[Na]": "Na",
     "[Na]O": "Na-OH",
     "[Mg]": "Mg",
