@@ -292,6 +292,19 @@ test "different parts are named, and no card is printed" {
   ]
 }
 
+test "when the parts differ, someone who meant a gas is told how their SMILES was read" {
+  expect rebuild(["2 CO + oxygen", "2 carbon dioxide"]) == 1 and Stdout.out == ""
+  expect Log.lines == [
+    "rebuild: the two sides need the same balls, but H is 8 in the start and 0 in the target. "
+      + "CO was read as CH4O. An atom in brackets gets no unwritten hydrogens, as in [C]=O.",
+  ]
+}
+
+test "the target's SMILES is explained too" {
+  expect rebuild(["carbon dioxide", "C + O=O"]) == 1 and Stdout.out == ""
+  expect Log.lines[0].contains(". C was read as CH4, and O=O was read as O2. ")
+}
+
 test "different parts are counted for the whole of a repeated lesson" {
   expect rebuild(["3 hydrogen + 3 oxygen", "3 water"]) == 1
   expect Log.lines[0].ends_with("but O is 6 in the start and 3 in the target")
