@@ -305,6 +305,44 @@ test "the target's SMILES is explained too" {
   expect Log.lines[0].contains(". C was read as CH4, and O=O was read as O2. ")
 }
 
+// Each has its formula if it's SMILES. Methane, methanol and water are here both ways.
+const molecules: List<(Text, Text?)> = [
+  ("methane", none),
+  ("Methanol", none),
+  ("WATER", none),
+  ("carbon  monoxide", none),
+  ("C", "CH4"),
+  ("CO", "CH4O"),
+  ("OC", "CH4O"),
+  ("NO", "H3NO"),
+  ("O", "H2O"),
+  ("Cl", "HCl"),
+  ("[C]=O", "CO"),
+]
+
+test "the message gives each SMILES molecule's formula once, in the order written, and no name's" {
+  var rng = random.new(each(0..200)), sides: List<List<Text>> = [[], []], readings = List<Text>()
+  for edit terms in sides {
+    for _ in 0..1 + rng.below(4) {
+      (name, formula) = molecules[rng.below(molecules.size)]
+      terms.push("{1 + rng.below(3)} {name}")
+      if formula is some(known) { readings.push_unique("{name} was read as {known}") }
+    }
+  }
+
+  // The target can't have this much nitrogen, so the parts differ.
+  expect rebuild([sides[0].join(" + ") + " + 7 nitrogen", sides[1].join(" + ")]) == 1
+  (counts, rest) = Log.lines[0].cut_text(". ")
+  expect counts.starts_with("rebuild: the two sides need the same balls, but ")
+  expect counts.ends_with(" in the target")
+  if readings.is_empty() {
+    expect rest is none
+  } else {
+    expect rest
+      == readings.join(", and ") + ". An atom in brackets gets no unwritten hydrogens, as in [C]=O."
+  }
+}
+
 test "different parts are counted for the whole of a repeated lesson" {
   expect rebuild(["3 hydrogen + 3 oxygen", "3 water"]) == 1
   expect Log.lines[0].ends_with("but O is 6 in the start and 3 in the target")
