@@ -10,8 +10,6 @@
   follows the usual school kits, with the roomier ball where they sell two.
 - **What does the parts check cover?** The balls. A rebuild may leave sticks over or need spare
   ones, and the card says so.
-- **Should `CO` and `NO` be refused?** They're read as SMILES, for methanol and hydroxylamine.
-  Someone who means the gases is only told that the hydrogens differ. But both are good SMILES.
 - **Are the two ways to place a benzene ring's double bonds one molecule?** Here they aren't, since
   their sticks differ. So "salicylic acid" to `OC1=C(C(=O)O)C=CC=C1` takes 4 moves, and "No card can
   take fewer moves" is about the rings as they're written.
@@ -42,6 +40,9 @@
 - Names ignore case and extra spaces. SMILES is case-sensitive.
 - A molecule that can't be read is called an unknown name if it has a word that can't be atoms, and
   the names are then listed. Otherwise the message says what's wrong with it as SMILES.
+- `CO`, `NO` and `C` are good SMILES, for methanol, hydroxylamine and methane. The message about
+  different balls gives each SMILES text's formula once, in the order written, the start's first. So
+  `CO` and `OC` both get one. If both sides have only names, it gives just the counts.
 - The same arguments always give the same card.
 - The old card's moves depend on the order that the molecules and their atoms are written in.
 - On a card of copies, the first copy has the first share of each term's molecules on each side, the

@@ -40,7 +40,9 @@ src/catalog.stet, or is written in SMILES:
 
 SMILES may have `-`, `=` and `#` bonds, branches, ring digits, and atoms in brackets such as `[H]`,
 `[Na]` or `[CH2]`. Charges, stereo marks and lower-case aromatic atoms are refused. Formulas aren't
-read, so `CO` is methanol, and the card shows each molecule's formula for you to check.
+read, so `CO` is methanol, and the card shows each molecule's formula for you to check. If the
+sides have different balls, the message gives the formula of each molecule that was written in
+SMILES. An atom in brackets gets no unwritten hydrogens, so carbon monoxide is `[C]=O`.
 
 | Holes | Balls |
 |-|-|

@@ -58,6 +58,20 @@ fn describe(parts: DifferentParts) -> Text {
   "the two sides need the same balls, but {counts.join(", and ")}"
 }
 
+// Someone who writes CO for the gas gets hydrogens that they didn't ask for, and with no card
+// there's no formula to show that. This is empty if both sides have only names.
+fn explain_smiles(start: Side, target: Side) -> Text {
+  var readings = Set<Text>()
+  for term in start.terms + target.terms {
+    if term.is_smiles {
+      readings.add("{term.name} was read as {side.formula(term.model.balls)}")
+    }
+  }
+
+  if readings.is_empty() { return "" }
+  ". {readings.keys().join(", and ")}. An atom in brackets gets no unwritten hydrogens, as in [C]=O."
+}
+
 fn run(options: Options) {
   // What's printed is the card for the two sides that were asked for.
   claim before Sheet.of(from, to, planned) {
@@ -84,7 +98,10 @@ fn run(options: Options) {
 
   claim (fails Failure { trouble: :different_parts, .. }) == Lesson.plan failed DifferentParts(_)
   claim if fails Failure { trouble: :different_parts, message } {
-    any Lesson.plan(_, _, _) failed DifferentParts(parts) { message == describe(parts) }
+    any Lesson.plan(_, _, _) failed DifferentParts(parts) {
+      message
+        == describe(parts) + explain_smiles(side.parse(options.start), side.parse(options.target))
+    }
   }
 
   // A card is only refused if a side can't be read, no lesson can be planned or the write fails.
@@ -95,7 +112,10 @@ fn run(options: Options) {
   target = read_side("TARGET", options.target)
   lesson = Lesson.plan(start, target, options.effort * work_per_effort) catch e {
     fail match e {
-      DifferentParts(parts) => Failure { trouble: :different_parts, message: describe(parts) }
+      DifferentParts(parts) => Failure {
+        trouble: :different_parts,
+        message: describe(parts) + explain_smiles(start, target),
+      }
       WrongPartsCheck(_) => Failure {
         trouble: :no_card,
         message: "the old module's parts check is wrong",

@@ -20,7 +20,8 @@ pub spec fn sticks_in(molecules: [Molecule], stick: Stick) -> Int {
 }
 
 // A molecule as it was written, with its count.
-pub data Term { count: Size, name: Text, model: Model } where count > 0, model.balls.size > 0
+pub data Term { count: Size, name: Text, is_smiles: Bool, model: Model }
+  where count > 0, model.balls.size > 0
 
 spec fn ball_count(terms: [Term]) -> Int { terms.sum(term => term.count * term.model.balls.size) }
 
@@ -141,7 +142,7 @@ fn parse_term(term: Str) -> Term {
     fail if is_like_name(name) { Problem.unknown_name(name) } else { Problem.bad_smiles(name, e) }
   }
 
-  Term { count, name: known?.title else name, model }
+  Term { count, name: known?.title else name, is_smiles: known is none, model }
 }
 
 // Only chooses which advice to give. In SMILES, even if it's aromatic, three or more letters in a
