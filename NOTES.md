@@ -4,15 +4,6 @@
 - **May a very large lesson stop early at any effort?** Searching 100000 carbons would take 40 GB,
   which breaks rule 9. So the search doesn't begin if a side has more than 10000 balls of one element
   that has two or more holes. That can only change a card if `--effort` is above 4000.
-- **How is a molecule written?** The spec doesn't say. It's a common name or plain SMILES here.
-- **What's one move?** Pulling or adding one stick. So a double bond takes two moves to break.
-- **How many holes has a ball?** Kits differ, and the spec names none. The table in src/kit.stet
-  follows the usual school kits, with the roomier ball where they sell two.
-- **What does the parts check cover?** The balls. A rebuild may leave sticks over or need spare
-  ones, and the card says so.
-- **Are the two ways to place a benzene ring's double bonds one molecule?** Here they aren't, since
-  their sticks differ. So "salicylic acid" to `OC1=C(C(=O)O)C=CC=C1` takes 4 moves, and "No card can
-  take fewer moves" is about the rings as they're written.
 
 ## Rules that must always hold
 1. If I follow a card, I end with exactly the target's bonds, and I'm never told to pull a stick
@@ -29,6 +20,14 @@
 9. No count that I can type makes the program run out of memory.
 
 ## Other rules that a user would notice
+- A molecule is a common name or plain SMILES.
+- A move is pulling or adding one stick, so a double bond takes two moves to break.
+- A ball has the holes that the table in README.md gives it.
+- The parts check covers the balls. A rebuild may leave sticks over or need spare ones, and the card
+  says so.
+- A benzene ring is built with its double bonds where they're written. So "salicylic acid" to
+  `OC1=C(C(=O)O)C=CC=C1` takes 4 moves, and "No card can take fewer moves" is about the rings as
+  they're written.
 - Every pull comes before any add.
 - A model may have empty holes. A molecule that needs more holes than its balls have is refused, so
   carbon monoxide is built with a double bond.
