@@ -82,11 +82,19 @@ count 1.
 The proofs begin with the two sides as they were read, and end with the text that's printed. They
 hold whatever Python returns, but don't say that a run never panics.
 
-The moves of every card, new or old:
+The moves of every card, whether it's new, old or made of copies:
 - Making them gives exactly the target's bonds, and none pulls a stick that isn't there.
 - After every move, each ball has no more sticks than the program's table gives it holes.
 - The new card has no more moves than the old one. That one is made from Python's own matching, and
   has no move that another undoes. The Python glue is sent every ball and stick of the two sides.
+
+A repeated lesson:
+- k is the greatest number that divides every count, and the single lesson has each count divided by
+  it. The card takes at most k times the single lesson's moves, which rests on a check below.
+- The card for the whole lesson is only replaced by a shorter one, and that says that the search
+  stopped early unless it has no moves. The old card is always the one for the whole lesson.
+
+No side with more than 100000 balls is ever laid out, whatever its counts are.
 
 The printed card, up to the step that indents its title and molecules and breaks them into lines.
 That this step loses nothing is only tested.
@@ -100,15 +108,17 @@ That this step loses nothing is only tested.
 
 The parts:
 - Sides with different balls get no card, and sides with the same balls are never told they differ.
-- The message names every element that differs and no other, with its true count on each side.
-  Copying it to standard error is only tested.
-- If both sides can be read and Python's two answers are right, sides with different balls get that
-  message, and others get a card unless it can't be written.
+- The message names every element that differs and no other, with its true count on each side. The
+  formulas that follow, and copying it to standard error, are only tested.
+- If both sides can be read and aren't too large, and Python's answers are right, sides with
+  different balls get that message, and others get a card unless it can't be written.
 
 ## What's checked on every run
 - Python's parts check gives the right answer, and its matching pairs each ball with one atom of its
   own element and leaves none out. If not, the exit code is 3.
 - The search's matching does the same, or the program panics.
+- So does the matching for a card of copies, and that card takes exactly k times the single lesson's
+  moves, or the program panics.
 
 It's proved that no card can be made without these checks, but not that they always pass.
 
@@ -118,6 +128,10 @@ It's proved that no card can be made without these checks, but not that they alw
   limit and the atoms that it skips. Of these, it's only proved that a pair which is ruled out costs
   more than a whole assignment without one.
 - That it runs to the end on classroom rebuilds, including fats with any three common tails.
+- That each copy has its own share of the molecules, and is rebuilt as the single lesson is.
+- That a side is refused for its size just if it's too large, and with the right message.
+- That the search stops before its table of costs is too large. Memory was measured by hand: the
+  largest sides take about 60 MB at the usual effort, and the largest table 400 MB more.
 - Reading the two sides. Random molecules are read back from their SMILES. Each name's bonds are
   compared with a structure that's written by hand in test/textbook.py, so a new name needs one.
 - That the program's table of holes is the one above.

@@ -19,6 +19,49 @@ pub type Lesson {
 // Searches the whole lesson. If its counts have a common divisor, this also searches the single
 // lesson, and uses copies of that one's card if they take fewer moves.
 pub fn Lesson.plan(start: Side, target: Side, max_work: Size) -> Lesson {
+  claim if succeeds {
+    result.card.start == start.model and result.card.target == target.model
+  }
+
+  // The old card is always the whole lesson's. So is the card, unless it's a shorter one that isn't
+  // called the shortest.
+  claim if succeeds {
+    any Lesson.search(from, to, _) returned found {
+      from == start.model
+        and to == target.model
+        and result.old_card == found.old_card
+        and (result == found
+          or (result.card.moves.size < found.card.moves.size and not result.is_shortest))
+    }
+  }
+
+  // Repeating a lesson k times never takes more than k times the moves.
+  spec k = repeats.copy_count(start, target)
+  claim if succeeds and k > 1 {
+    any Lesson.search(from, to, _) returned found {
+      from == repeats.single(start, k).model
+        and to == repeats.single(target, k).model
+        and result.card.moves.size <= k * found.card.moves.size
+    }
+  }
+
+  claim before Lesson.search(_, _, work) { work == max_work }
+  claim before Lesson.search(from, to, _) {
+    (from == start.model and to == target.model)
+      or (k > 1
+        and from == repeats.single(start, k).model
+        and to == repeats.single(target, k).model)
+  }
+
+  // It only fails as a search does, and any parts that differ are those of the whole lesson.
+  claim fails == Lesson.search failed _
+  claim (fails DifferentParts(_)) == Lesson.search failed DifferentParts(_)
+  claim if succeeds { parts.are_same(start.model, target.model) }
+  claim if fails DifferentParts(found) {
+    not parts.are_same(start.model, target.model)
+      and parts.are_listed(found.mismatches, start.model, target.model)
+  }
+
   whole = Lesson.search(start.model, target.model, max_work)
   copies = repeats.copy_count(start, target)
   if copies <= 1 { return whole }

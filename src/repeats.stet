@@ -1,23 +1,67 @@
 // Splits a repeated lesson, such as "6 glucose" to "3 sucrose + 3 water", into copies of a single
 // one.
+import ./kit { Element }
 import ./matching { Matching }
 import ./side { Side, Term }
 
-pub spec fn divides(divisor: Int, listed: Side) -> Bool {
-  divisor > 0 and every term in listed.terms { term.count % divisor == 0 }
+pub spec fn divides(divisor: Int, terms: [Term]) -> Bool {
+  divisor > 0 and every term in terms { term.count % divisor == 0 }
 }
 
 // Returns the greatest number that divides every count on both sides, or 0 if there are no terms.
 pub fn copy_count(start: Side, target: Side) -> Size {
+  claim (result == 0) == (start.terms.is_empty() and target.terms.is_empty())
+  claim result == 0 or (divides(result, start.terms) and divides(result, target.terms))
+  claim every other: Int {
+    if divides(other, start.terms) and divides(other, target.terms) { result % other == 0 }
+  }
+
+  terms = start.terms + target.terms
   var copies = 0
-  for term in start.terms { copies = copies.gcd(term.count) }
-  for term in target.terms { copies = copies.gcd(term.count) }
+  for at, term in terms {
+    invariant if at == 0 { copies == 0 } else { divides(copies, terms[..at]) }
+    invariant every other: Int {
+      if divides(other, terms) { copies % other == 0 }
+    }
+
+    next = copies.gcd(term.count)
+    prove every done in terms[..at] { done.count % next == 0 } by {
+      divides_multiples(next, copies, done.count)
+    }
+
+    copies = next
+  }
+
   copies
+}
+
+proof fn divides_multiples(divisor: Int, number: Int, multiple: Int) {
+  require divisor > 0, number > 0, multiple > 0, number % divisor == 0, multiple % number == 0
+  claim multiple % divisor == 0
+
+  division_is_unique(multiple, divisor, (multiple / number) * (number / divisor), 0)
 }
 
 // Returns one side of the single lesson.
 pub fn single(whole: Side, copies: Size) -> Side {
-  Side.of(whole.terms.map(term => Term { ..term, count: term.count / copies }))
+  proved require divides(copies, whole.terms)
+  claim result.terms == whole.terms.map(term => Term { ..term, count: term.count / copies })
+  claim every element: Element {
+    whole.model.balls.count_of(element) == copies * result.model.balls.count_of(element)
+  }
+
+  var terms = List<Term>()
+  for at, term in whole.terms {
+    invariant terms == whole.terms[..at].map(done => Term { ..done, count: done.count / copies })
+    invariant side.ball_count(terms) <= side.ball_count(whole.terms[..at])
+    invariant every element: Element {
+      side.element_count(whole.terms[..at], element) == copies * side.element_count(terms, element)
+    }
+
+    terms.push(Term { ..term, count: term.count / copies })
+  }
+
+  Side.of(terms)
 }
 
 // Matches each copy's balls as `matching` does the single lesson's.

@@ -23,7 +23,13 @@ pub spec fn sticks_in(molecules: [Molecule], stick: Stick) -> Int {
 pub data Term { count: Size, name: Text, is_smiles: Bool, model: Model }
   where count > 0, model.balls.size > 0
 
-spec fn ball_count(terms: [Term]) -> Int { terms.sum(term => term.count * term.model.balls.size) }
+pub spec fn ball_count(terms: [Term]) -> Int {
+  terms.sum(term => term.count * term.model.balls.size)
+}
+
+pub spec fn element_count(terms: [Term], element: Element) -> Int {
+  terms.sum(term => term.count * term.model.balls.count_of(element))
+}
 
 pub type Side {
   pub readonly terms: List<Term>,
@@ -32,6 +38,9 @@ pub type Side {
   pub readonly model: Model,
 }
   claim @model.balls.size == ball_count(@terms) and @model.balls.size <= max_balls
+  claim every element: Element {
+    @model.balls.count_of(element) == element_count(@terms, element)
+  }
   claim every molecule in @molecules { molecule.is_within(@model.balls.size) }
 
   // The card shows the molecules' bonds and is planned from the model's sticks, so they must agree.
@@ -100,11 +109,20 @@ pub fn Side.of(terms: [Term]) -> Side {
   var balls = List<Element>(), sticks = List<Stick>(), molecules = List<Molecule>()
   for at, term in terms {
     invariant balls.size == ball_count(terms[..at])
+    invariant every element: Element {
+      balls.count_of(element) == element_count(terms[..at], element)
+    }
+
     invariant every molecule in molecules { molecule.is_within(balls.size) }
     invariant every stick: Stick { sticks_in(molecules, stick) == sticks.count_of(stick) }
 
     for made in 0..term.count {
       invariant balls.size == ball_count(terms[..at]) + made * term.model.balls.size
+      invariant every element: Element {
+        balls.count_of(element)
+          == element_count(terms[..at], element) + made * term.model.balls.count_of(element)
+      }
+
       invariant every stick: Stick { sticks_in(molecules, stick) == sticks.count_of(stick) }
 
       first = balls.size
