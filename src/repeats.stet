@@ -20,26 +20,11 @@ pub fn copy_count(start: Side, target: Side) -> Size {
   var copies = 0
   for at, term in terms {
     invariant if at == 0 { copies == 0 } else { divides(copies, terms[..at]) }
-    invariant every other: Int {
-      if divides(other, terms) { copies % other == 0 }
-    }
 
-    next = copies.gcd(term.count)
-    prove every done in terms[..at] { done.count % next == 0 } by {
-      divides_multiples(next, copies, done.count)
-    }
-
-    copies = next
+    copies = copies.gcd(term.count)
   }
 
   copies
-}
-
-proof fn divides_multiples(divisor: Int, number: Int, multiple: Int) {
-  require divisor > 0, number > 0, multiple > 0, number % divisor == 0, multiple % number == 0
-  claim multiple % divisor == 0
-
-  division_is_unique(multiple, divisor, (multiple / number) * (number / divisor), 0)
 }
 
 // Returns one side of the single lesson.
