@@ -2,8 +2,8 @@
 
 ## Open questions about the spec
 - **May a very large lesson stop early at any effort?** Searching 100000 carbons would take 40 GB,
-  which breaks rule 9. So the search doesn't begin if a side has more than 10000 balls of one element
-  that has two or more holes. That can only change a card if `--effort` is above 4000.
+  which breaks rule 9. So the search doesn't begin if a side has more than 10000 balls of one
+  element that has two or more holes. That can only change a card if `--effort` is above 4000.
 
 ## Rules that must always hold
 1. If I follow a card, I end with exactly the target's bonds, and I'm never told to pull a stick

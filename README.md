@@ -68,11 +68,11 @@ far, and says that there may be a shorter one. `--effort` is 100 by default. Mor
 
 To save memory, no effort searches more than 10000 balls of one element that has two or more holes.
 
-If every count on both sides has a common divisor, the *single lesson* is searched too, at the same
-effort. It has each count divided by the greatest such divisor, k. If k copies of its card take fewer
-moves than the card for the whole, the copies are printed. So "60 glucose" to "30 sucrose + 30 water"
-takes 30 times 8 moves. Copies of a shortest card needn't be the shortest, so they say that the
-search stopped early, unless they have no moves.
+If the counts on both sides have a common divisor, the *single lesson* is searched too, at the same
+effort. It has each count divided by the greatest such divisor, k. If k copies of its card take
+fewer moves than the card for the whole, the copies are printed. So "60 glucose" to
+"30 sucrose + 30 water" takes 30 times 8 moves. Copies of a shortest card needn't be the shortest,
+so they say that the search stopped early, unless they have no moves.
 
 Counts with no common divisor are only searched whole. So "61 glucose" to
 "30 sucrose + 30 water + glucose" may get a much longer card. A molecule with no count has the
