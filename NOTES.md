@@ -1,9 +1,13 @@
 # Notes
 
 ## Open questions about the spec
-- **May a very large lesson stop early at any effort?** Searching 100000 carbons would take 40 GB,
-  which breaks rule 9. So the search doesn't begin if a side has more than 10000 balls of one
-  element that has two or more holes. That can only change a card if `--effort` is above 4000.
+- **May a booklet break off partway?** Holding every card of many large lessons would break rule 9,
+  so each is printed as it's made. All that's wrong with the file is found before that. But if the
+  old module then gives a wrong answer, or a write fails, the earlier cards are already out. The
+  summary is left off, and the exit code is 3.
+- **Whose holes count in rule 10?** With `holes: H 2`, going by my holes would change a card that the
+  command could print alone. So an element counts with the table's holes, unless the table lacks it
+  or the lesson puts more sticks than that in one of its balls.
 
 ## Rules that must always hold
 1. If I follow a card, I end with exactly the target's bonds, and I'm never told to pull a stick
@@ -18,11 +22,17 @@
    moves of the single lesson, which has each count divided by k. Rules 1 to 7 hold for a card of
    copies too.
 9. No count that I can type makes the program run out of memory.
+10. The search doesn't begin, at any effort, if a side has more than 10000 balls of one element that
+    has two or more holes.
+11. Every card in a booklet can be followed to its end with only my box's balls and sticks, and my
+    balls' holes.
+12. The smallest box fits every lesson, and with one ball or stick fewer it doesn't.
+13. Every rule for cards holds in a booklet too.
 
 ## Other rules that a user would notice
 - A molecule is a common name or plain SMILES.
 - A move is pulling or adding one stick, so a double bond takes two moves to break.
-- A ball has the holes that the table in README.md gives it.
+- A ball has the holes that the table in README.md gives it, unless a booklet's `holes` lists it.
 - The parts check covers the balls. A rebuild may leave sticks over or need spare ones, and the card
   says so.
 - A benzene ring is built with its double bonds where they're written. So "salicylic acid" to
@@ -41,7 +51,7 @@
   the names are then listed. Otherwise the message says what's wrong with it as SMILES.
 - `CO`, `NO` and `C` are good SMILES, for methanol, hydroxylamine and methane. The message about
   different balls gives each SMILES text's formula once, in the order written, the start's first. So
-  `CO` and `OC` both get one. If both sides have only names, it gives just the counts.
+  `CO` and `OC` both get one. If both sides have only built-in names, it gives just the counts.
 - The same arguments always give the same card.
 - The old card's moves depend on the order that the molecules and their atoms are written in.
 - On a card of copies, the first copy has the first share of each term's molecules on each side, the
@@ -50,3 +60,23 @@
   one.
 - A side's size is checked once all its molecules are read, and before the parts check. The start is
   read first.
+
+In a booklet:
+- Wherever the command could print a lesson alone, the card is that one, whatever my holes are.
+- Holes never change a molecule's hydrogens, or whether a text is SMILES. So `C#O` and `[Fe]` can't be
+  names, even if my balls can't build them.
+- SMILES wins over a name in another case. With molecules named `co` and `2 no`, `CO` is still
+  methanol and `2 NO` is two hydroxylamines.
+- A count takes all the digits at the start, so `32-propanol` isn't three of `2-propanol`.
+- The file is UTF-8, and may have a byte-order mark and CR LF. A comment may be indented, but can't
+  follow something else on its line.
+- `holes`, `box`, `molecule`, `lesson`, `sticks` and the elements' symbols are case-sensitive.
+- `holes` and `box` list one item or more, each with a space between its two words. The box may have
+  any count from 0 up, and a metal that `holes` doesn't list. With no `box`, every lesson fits.
+- Messages are in the order of the lines, and a line gets one, for its first mistake. Of two lines
+  that clash, the later has the mistake.
+- A line isn't blamed for another's mistake, as for using a name whose SMILES is wrong, or an element
+  whose holes are mistyped. A built-in molecule that needs more holes is a mistake where it's used.
+- A lesson whose sides have different balls isn't also compared with the box.
+- Shortages are in the order of the elements, with the sticks last.
+- A lesson's heading and the summary's lines aren't wrapped.
