@@ -42,7 +42,7 @@ pub type Card {
 
   claim every done in 0..=@moves.size {
     every ball in 0..@start.balls.size {
-      holes_after(@start.sticks, @moves[..done], ball) <= @start.balls[ball].holes
+      holes_after(@start.sticks, @moves[..done], ball) <= @start.holes.in_ball(@start.balls[ball])
     }
   }
 
@@ -53,6 +53,7 @@ pub type Card {
 
 pub fn Card.new(start: Model, target: Model, matching: Matching) -> Card {
   require matching.fits(start, target)
+  proved require start.holes == target.holes
   claim result.start == start and result.target == target and result.matching == matching
 
   wanted = matching.wanted_sticks(target)

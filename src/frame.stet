@@ -3,7 +3,7 @@
 // A ball with one hole, such as hydrogen, is a *cap*, and any other is a *hub*. The caps of one
 // element on one hub are interchangeable, and each has only one stick to keep. So only the hubs
 // have to be searched, and the best places for the caps follow from theirs.
-import ./kit { Element, Model, Stick }
+import ./kit { Element, Holes, Model, Stick }
 
 // A bond to another hub, which is named by its position in the frame.
 pub data Link { hub: Size, sticks: Int }
@@ -12,15 +12,17 @@ pub data Hub { ball: Size, element: Element, links: List<Link> = [], caps: List<
 
 pub data Frame {
   balls: List<Element>,
+  holes: Holes,
   hubs: List<Hub>,
   // The molecules that are just two caps, such as H2 and HCl, with their elements in order.
   cap_pairs: List<(Size, Size)>,
 }
 
-pub fn Frame.of(model: Model) -> Frame {
+// `holes` needn't be the model's own, but has to have room for its sticks.
+pub fn Frame.of(model: Model, holes: Holes = Holes()) -> Frame {
   var hubs = List<Hub>(), hub_of = List<Size?>(), cap_pairs = List<(Size, Size)>()
   for ball, element in model.balls {
-    if element.holes == 1 {
+    if holes.in_ball(element) == 1 {
       hub_of.push(none)
     } else {
       hub_of.push(hubs.size)
@@ -43,7 +45,7 @@ pub fn Frame.of(model: Model) -> Frame {
     }
   }
 
-  Frame { balls: model.balls, hubs, cap_pairs }
+  Frame { balls: model.balls, holes, hubs, cap_pairs }
 }
 
 // Given a target hub for each start hub, counts the hubs' sticks that can stay in place.

@@ -19,6 +19,7 @@ pub type Lesson {
 // Searches the whole lesson. If its counts have a common divisor, this also searches the single
 // lesson, and uses copies of that one's card if they take fewer moves.
 pub fn Lesson.plan(start: Side, target: Side, max_work: Size) -> Lesson {
+  proved require start.model.holes == target.model.holes
   claim if succeeds {
     result.card.start == start.model and result.card.target == target.model
   }
@@ -83,6 +84,7 @@ pub fn Lesson.plan(start: Side, target: Side, max_work: Size) -> Lesson {
 }
 
 fn Lesson.search(start: Model, target: Model, max_work: Size) -> Lesson {
+  proved require start.holes == target.holes
   claim if succeeds { result.card.start == start and result.card.target == target }
   claim if succeeds {
     result.old_card.start == start and result.old_card.target == target

@@ -1,6 +1,6 @@
 // Slow, obvious versions for the tests to compare with, and models to try them on.
 import random
-import ./kit { Element, Model, Stick }
+import ./kit { Element, HoleCount, Holes, Model, Stick }
 
 // Tries every way to give each ball an atom of its element.
 pub fn fewest_moves(start: Model, target: Model) -> Int {
@@ -93,11 +93,17 @@ fn bond_table(model: Model) -> List<List<Int>> {
   bonds
 }
 
+pub fn all_with_holes(count: HoleCount) -> Holes {
+  var holes = Holes()
+  for element in Element.all { holes.set(element, count) }
+  holes
+}
+
 // Shuffles the balls, and pushes sticks into them at random.
-pub fn random_model(parts: [Element], edit rng: random.Rng) -> Model {
+pub fn random_model(parts: [Element], edit rng: random.Rng, holes: Holes = Holes()) -> Model {
   var balls = copy parts, sticks = List<Stick>()
   rng.shuffle(edit balls)
-  var free = balls.map(ball => ball.holes)
+  var free = balls.map(ball => Int(holes.in_ball(ball)))
   for _ in 0..rng.below(4 * balls.size) {
     a = rng.below(balls.size)
     b = rng.below(balls.size)
@@ -107,7 +113,7 @@ pub fn random_model(parts: [Element], edit rng: random.Rng) -> Model {
     free[b] -= 1
   }
 
-  Model.of(balls, sticks) catch _ { panic("only free holes are used") }
+  Model.of(balls, sticks, holes) catch _ { panic("only free holes are used") }
 }
 
 // Makes one random model of `parts`, and sets `copies` of it side by side.

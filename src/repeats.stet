@@ -31,6 +31,7 @@ pub fn copy_count(start: Side, target: Side) -> Size {
 pub fn single(whole: Side, copies: Size) -> Side {
   proved require divides(copies, whole.terms)
   claim result.terms == whole.terms.map(term => Term { ..term, count: term.count / copies })
+  claim result.model.holes == whole.model.holes
   claim every element: Element {
     whole.model.balls.count_of(element) == copies * result.model.balls.count_of(element)
   }
@@ -46,7 +47,7 @@ pub fn single(whole: Side, copies: Size) -> Side {
     terms.push(Term { ..term, count: term.count / copies })
   }
 
-  Side.of(terms)
+  Side.of(terms, whole.model.holes)
 }
 
 // Matches each copy's balls as `matching` does the single lesson's.

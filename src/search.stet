@@ -9,7 +9,7 @@
 import graph
 import ./ends { Anchors, Gain }
 import ./frame { Frame }
-import ./kit { Element, Model }
+import ./kit { Element, Holes, Model }
 import ./matching { Matching }
 import ./symmetry
 
@@ -23,7 +23,8 @@ const max_hubs = 10_000
 type Search {
   start: Frame,
   target: Frame,
-  lookalikes: List<Int>,  // for each start hub
+  elements: List<Element>,  // those that have hubs
+  lookalikes: List<Int>,    // for each start hub
   start_anchors: Anchors,
   target_anchors: Anchors,
   // For each start hub, the target hubs that can't both beat `best` and reach the goal, given the
@@ -47,7 +48,8 @@ pub fn best_matching(start: Model, target: Model, max_work: Size) -> Found {
   claim result.matching.fits(start, target)
 
   first_work = max_work / work_parts
-  var search = Search.new(Frame.of(start), Frame.of(target), first_work)
+  holes = holes_to_search(start, target)
+  var search = Search.new(Frame.of(start, holes), Frame.of(target, holes), first_work)
   search.aim_for_the_limit()
   if search.ran_out {
     search.ran_out = false
@@ -61,11 +63,28 @@ pub fn best_matching(start: Model, target: Model, max_work: Size) -> Found {
   Found { matching: found, is_complete: not search.ran_out }
 }
 
+// The holes steer the search, and a lesson that the usual kit can build has to get the same card in
+// any kit. So an element only has the kit's own holes if the usual ball won't do.
+fn holes_to_search(start: Model, target: Model) -> Holes {
+  var holes = Holes()
+  for model in [start, target] {
+    for ball, used in kit.sticks_per_ball(model.balls.size, model.sticks) {
+      element = model.balls[ball]
+      if element.usual_holes == 0 or used > element.usual_holes {
+        holes.set(element, model.holes.in_ball(element))
+      }
+    }
+  }
+
+  holes
+}
+
 fn Search.new(start: Frame, target: Frame, max_work: Size) -> Search {
   best = frame.hubs_in_order(start, target)
   Search {
     start,
     target,
+    elements: Element.all.filter(element => start.hubs.any(hub => hub.element == element)),
     lookalikes: ends.lookalikes(start),
     start_anchors: List.filled(best.size, none),
     target_anchors: List.filled(best.size, none),
@@ -121,7 +140,7 @@ fn limit_of(banked: Int, pairs: [Pair]) -> Int {
 // the unmatched ones of each element, and then assigns them, which takes cubic time at worst.
 fn Search.pay_for_proposal(edit self) -> Bool {
   var work = 16.0 * F64(@start.hubs.size)
-  for element in Element.all {
+  for element in @elements {
     hubs = unmatched(@start, @start_anchors, element).size
     if hubs > max_hubs { @ran_out = true }
     size = F64(hubs)
@@ -144,7 +163,8 @@ fn Search.rule_out(edit self, pair: Pair) {
 // without a pair that's ruled out.
 fn Search.propose(self) -> List<Pair>? {
   var pairs = List<Pair>()
-  for element in Element.all {
+  for element in @elements {
+    holes = @start.holes.in_ball(element)
     ours = unmatched(@start, @start_anchors, element)
     theirs = unmatched(@target, @target_anchors, element)
     our_ends = ours.map(hub => ends.of_hub(@start, @start_anchors, hub))
@@ -156,9 +176,9 @@ fn Search.propose(self) -> List<Pair>? {
         gain = ends.gain(our_ends[row], their_ends[column]).total()
         costs.push(
           if @ruled_out[hub].has(other) {
-            ruled_out_cost(element, ours.size)
+            ruled_out_cost(holes, ours.size)
           } else {
-            cost(element, gain)
+            cost(holes, gain)
           }
         )
       }
@@ -178,17 +198,17 @@ fn Search.propose(self) -> List<Pair>? {
   pairs
 }
 
-fn max_gain(element: Element) -> Int { 2 * element.holes }
+fn max_gain(holes: Size) -> Int { 2 * holes }
 
-fn cost(element: Element, gain: Size) -> u32 { u32(max_gain(element) - gain) }
+fn cost(holes: Size, gain: Size) -> u32 { u32(max_gain(holes) - gain) }
 
-fn ruled_out_cost(element: Element, hubs: Size) -> u32 { u32(max_gain(element) * hubs + 1) }
+fn ruled_out_cost(holes: Size, hubs: Size) -> u32 { u32(max_gain(holes) * hubs + 1) }
 
 // One pair that's ruled out costs more than a whole assignment without any. So if the cheapest
 // assignment has such a pair, they all do, and `propose` is right to give up.
-pub proof fn allowed_assignments_are_cheaper(element: Element, gains: List<Size>) {
-  require every gain in gains { gain <= max_gain(element) }
-  claim gains.sum(gain => cost(element, gain)) < ruled_out_cost(element, gains.size)
+pub proof fn allowed_assignments_are_cheaper(holes: Size, gains: List<Size>) {
+  require every gain in gains { gain <= max_gain(holes) }
+  claim gains.sum(gain => cost(holes, gain)) < ruled_out_cost(holes, gains.size)
 }
 
 fn unmatched(of: Frame, anchors: Anchors, element: Element) -> List<Size> {

@@ -8,7 +8,9 @@ fn moves(start: Model, target: Model) -> Int {
   expect found.is_complete
 
   // Either stage may be the one that finishes, so each has to be right by itself.
-  var first = Search.new(Frame.of(start), Frame.of(target), 10_000_000), second = first
+  holes = holes_to_search(start, target)
+  var first = Search.new(Frame.of(start, holes), Frame.of(target, holes), 10_000_000)
+  var second = first
   first.aim_for_the_limit()
   second.explore(0, goal: 0)
   for stage in [first, second] {
@@ -52,6 +54,45 @@ test "no matching of a random model takes fewer moves" {
     start = plain.random_model(parts, edit rng)
     target = plain.random_model(parts, edit rng)
     expect moves(start, target) == plain.fewest_moves(start, target)
+  }
+}
+
+test "no matching takes fewer moves, whatever holes the balls have" {
+  parts = side.parse(
+    each("2 [Al] + 5 [H]", "3 [Fe] + 4 [O]", "2 [C] + 3 [Cl] + 3 [H]", "2 [Zn] + 2 [Cu] + 3 [Si]"),
+    plain.all_with_holes(1),
+  ).model.balls
+  var rng = random.new(8)
+  for _ in 0..150 {
+    var holes = Holes()
+    for element in parts { holes.set(element, 1 + rng.below(6)) }
+    start = plain.random_model(parts, edit rng, holes)
+    target = plain.random_model(parts, edit rng, holes)
+    expect moves(start, target) == plain.fewest_moves(start, target)
+  }
+}
+
+test "models that the usual kit can build get the same matching in any kit" {
+  parts = side.parse("3 [C] + 3 [O] + 2 [S] + 2 [Cl] + 5 [H]").model.balls
+  var rng = random.new(9)
+  for _ in 0..200 {
+    var own = Holes(), fewer = Holes()
+    for element in parts {
+      own.set(element, 1 + rng.below(6))
+      fewer.set(element, min(own.in_ball(element), element.usual_holes))
+    }
+
+    start = plain.random_model(parts, edit rng, fewer)
+    target = plain.random_model(parts, edit rng, fewer)
+    max_work = rng.below(3000)
+    found = [own, Holes()].map(
+      holes => best_matching(
+        Model.of(start.balls, start.sticks, holes),
+        Model.of(target.balls, target.sticks, holes),
+        max_work,
+      )
+    )
+    expect found[0] == found[1]
   }
 }
 
@@ -188,6 +229,13 @@ fn gain_of(search: Search, ours: Size, theirs: Size) -> Gain {
 // 40 GB. This is the smallest table that's too large.
 test "the search stops before it makes a table that's too large, whatever work it's allowed" {
   model = side.parse("10001 [C]").model
+  expect not best_matching(model, model, 1_000_000_000_000_000).is_complete
+}
+
+test "the limit on a table covers a kit's own balls, if they have two holes or more" {
+  iron = side.parse("10001 [Fe]", plain.all_with_holes(1)).model
+  expect best_matching(iron, iron, 1_000_000_000_000_000).is_complete
+  model = side.parse(each("10001 [Fe]", "3334 [H][H][H]"), plain.all_with_holes(2)).model
   expect not best_matching(model, model, 1_000_000_000_000_000).is_complete
 }
 

@@ -1,6 +1,6 @@
 // One side of a rebuild, such as "methane + 2 O=O".
 import ./catalog { Known }
-import ./kit { Bond, Element, Model, Stick, order_in }
+import ./kit { Bond, Element, Holes, Model, Stick, order_in }
 import ./smiles
 
 const max_balls = 100_000
@@ -78,11 +78,11 @@ fn formula_hint(text: Str) -> Str {
 
 fn names() -> Text { Known.all.map(known => known.title).join(", ") }
 
-pub fn parse(text: Str) -> Side {
+pub fn parse(text: Str, holes: Holes = Holes()) -> Side {
   var terms = List<Term>()
-  for term in text.split('+') { terms.push(parse_term(term.trim())) }
+  for term in text.split('+') { terms.push(parse_term(term.trim(), holes)) }
   if has_too_many_balls(terms) { fail Problem.too_many_balls }
-  Side.of(terms)
+  Side.of(terms, holes)
 }
 
 fn has_too_many_balls(terms: [Term]) -> Bool {
@@ -101,10 +101,10 @@ fn has_too_many_balls(terms: [Term]) -> Bool {
 }
 
 // The balls are in the order of the terms, one molecule after another.
-pub fn Side.of(terms: [Term]) -> Side {
+pub fn Side.of(terms: [Term], holes: Holes) -> Side {
   // Only this function takes memory in proportion to a count, so callers have to check them first.
   proved require ball_count(terms) <= max_balls
-  claim result.terms == terms
+  claim result.terms == terms and result.model.holes == holes
 
   var balls = List<Element>(), sticks = List<Stick>(), molecules = List<Molecule>()
   for at, term in terms {
@@ -136,13 +136,13 @@ pub fn Side.of(terms: [Term]) -> Side {
   title = terms
     .map(term => if term.count == 1 { term.name } else { "{term.count} {term.name}" })
     .join(" + ")
-  model = Model.of(balls, sticks) catch _ { panic("each molecule fits its own holes") }
+  model = Model.of(balls, sticks, holes) catch _ { panic("each molecule fits its own holes") }
   Side { terms, title, molecules, model }
 }
 
 const digits = ascii_set("0123456789")
 
-fn parse_term(term: Str) -> Term {
+fn parse_term(term: Str, holes: Holes) -> Term {
   count_end = term.skip(0, digits)
   name = term[count_end..].trim()
   if name.is_empty() { fail Problem.missing_molecule }
@@ -156,7 +156,7 @@ fn parse_term(term: Str) -> Term {
   if count == 0 { fail Problem.bad_count(term) }
 
   known = catalog.find(name)
-  model = smiles.parse(known?.smiles else name) catch e {
+  model = smiles.parse(known?.smiles else name, holes) catch e {
     fail if is_like_name(name) { Problem.unknown_name(name) } else { Problem.bad_smiles(name, e) }
   }
 
@@ -172,7 +172,7 @@ fn is_like_name(text: Str) -> Bool {
 }
 
 fn begins_a_symbol(letter: u8) -> Bool {
-  Element.all.any(element => element.symbol[0] == letter.upper_ascii())
+  Element.all.any(element => element.usual_holes > 0 and element.symbol[0] == letter.upper_ascii())
 }
 
 // `text` is all digits, so this is only none for a count that's too large to hold.

@@ -1,6 +1,6 @@
 // Reads one molecule in the part of SMILES that a kit can show: atoms, bonds, branches and rings.
 import scan { Scanner }
-import ./kit { Element, Model, Stick }
+import ./kit { Element, Holes, Model, Stick }
 
 pub type Problem =
   | expected_atom
@@ -9,7 +9,7 @@ pub type Problem =
   | unmatched_parenthesis
   | unclosed_ring
   | bad_ring
-  | too_few_holes(element: Element, sticks: Int)
+  | too_few_holes(element: Element, holes: Int, sticks: Int)
 
 pub fn Problem.message(self) -> Text {
   match self {
@@ -19,7 +19,8 @@ pub fn Problem.message(self) -> Text {
     :unmatched_parenthesis => "the parentheses don't match"
     :unclosed_ring => "a ring is never closed"
     :bad_ring => "a ring has to join two atoms that aren't yet joined, by one kind of bond"
-    :too_few_holes(element, sticks) => "the {element.name} ball has {element.holes.with_noun("hole", "holes")}, and would need {sticks}"
+    :too_few_holes(element, holes, sticks) =>
+      "the {element.name} ball has {holes.with_noun("hole", "holes")}, and would need {sticks}"
   }
 }
 
@@ -36,9 +37,9 @@ type Skeleton {
 }
 
 // The balls are in the order written, followed by the hydrogens that were left out.
-pub fn parse(text: Str) -> Model {
+pub fn parse(text: Str, holes: Holes = Holes()) -> Model {
   var input = scan.new(text), skeleton = Skeleton {}, branch_points = List<Size>()
-  var current = skeleton.add_atom(parse_atom(edit input))
+  var current = skeleton.add_atom(parse_atom(edit input, holes))
   while not input.is_at_end() {
     if input.eat(")") {
       current = branch_points.pop() else fail Problem.unmatched_parenthesis
@@ -51,7 +52,7 @@ pub fn parse(text: Str) -> Model {
     if not opens_branch and parse_digit(edit input) is some(ring) {
       skeleton.mark_ring(ring, current, order)
     } else {
-      next = skeleton.add_atom(parse_atom(edit input))
+      next = skeleton.add_atom(parse_atom(edit input, holes))
       skeleton.join(current, next, order else 1)
       current = next
     }
@@ -59,7 +60,7 @@ pub fn parse(text: Str) -> Model {
 
   if not branch_points.is_empty() { fail Problem.unmatched_parenthesis }
   if not skeleton.open_rings.is_empty() { fail Problem.unclosed_ring }
-  skeleton.with_hydrogens()
+  skeleton.with_hydrogens(holes)
 }
 
 fn parse_bond(edit input: Scanner) -> Int? {
@@ -72,15 +73,12 @@ fn parse_digit(edit input: Scanner) -> u8? {
   u8(digit)
 }
 
-fn parse_atom(edit input: Scanner) -> Atom {
+fn parse_atom(edit input: Scanner, holes: Holes) -> Atom {
   is_bracketed = input.eat("[")
   if input.peek() is some('c' | 'n' | 'o' | 'p' | 's') { fail Problem.aromatic }
 
-  // As in all SMILES, hydrogen and the metals need brackets. That also refuses formulas like CH4.
   element = Element.all
-      .filter(
-        each => is_bracketed or each is not :hydrogen | :sodium | :potassium | :magnesium | :calcium
-      )
+      .filter(each => holes.in_ball(each) > 0 and (is_bracketed or not needs_brackets(each)))
       .filter(each => input.rest.starts_with(each.symbol))
       .max_by(each => each.symbol.size)
     else fail Problem.expected_atom
@@ -91,6 +89,11 @@ fn parse_atom(edit input: Scanner) -> Atom {
   hydrogens = if input.eat("H") { Int(parse_digit(edit input) else 1) } else { 0 }
   if not input.eat("]") { fail Problem.unclosed_bracket }
   Atom { element, hydrogens }
+}
+
+// As in all SMILES, hydrogen, silicon and the metals do. That also refuses formulas like CH4.
+fn needs_brackets(element: Element) -> Bool {
+  element.symbol is not "C" | "N" | "O" | "P" | "S" | "F" | "Cl" | "Br" | "I"
 }
 
 fn Skeleton.add_atom(edit self, atom: Atom) -> Size {
@@ -117,7 +120,7 @@ fn Skeleton.mark_ring(edit self, ring: u8, atom: Size, order: Int?) {
   @join(opened.atom, atom, order else opened.order else 1)
 }
 
-fn Skeleton.with_hydrogens(self) -> Model {
+fn Skeleton.with_hydrogens(self, holes: Holes) -> Model {
   var balls = @atoms.map(atom => atom.element), sticks = copy @sticks
   for at, used in kit.sticks_per_ball(balls.size, @sticks) {
     atom = @atoms[at]
@@ -127,12 +130,14 @@ fn Skeleton.with_hydrogens(self) -> Model {
     }
   }
 
-  Model.of(balls, sticks) catch e { fail Problem.too_few_holes(balls[e.ball], e.sticks) }
+  Model.of(balls, sticks, holes) catch e {
+    fail Problem.too_few_holes(balls[e.ball], holes.in_ball(balls[e.ball]), e.sticks)
+  }
 }
 
 // Fills an atom up to its next usual valence. Those of nitrogen, phosphorus and sulfur go up by
-// two.
+// two. This goes by the usual holes, since a kit's own never change a molecule's hydrogens.
 fn implied_hydrogens(element: Element, used: Int) -> Int {
   if used <= element.valence { return element.valence - used }
-  if used > element.holes { 0 } else { (used - element.valence) % 2 }
+  if used > element.usual_holes { 0 } else { (used - element.valence) % 2 }
 }

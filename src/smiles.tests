@@ -1,4 +1,5 @@
 import random
+import ./plain
 
 // Lists each stick by its two balls, as in "C0-O1".
 fn sticks_of(text: Str) -> Text {
@@ -35,7 +36,7 @@ test "every atom gets SMILES' number of hydrogens, as far as its ball has holes"
     expect parse(symbol + "(F)".repeat(sticks)).balls.count(ball => ball == :hydrogen) == expected
   }
 
-  expect parse(symbol + "(F)".repeat(hydrogens.size)) fails :too_few_holes(_, _)
+  expect parse(symbol + "(F)".repeat(hydrogens.size)) fails :too_few_holes(_, _, _)
 }
 
 test "an atom in brackets gets just the hydrogens that it states" {
@@ -63,8 +64,8 @@ test "what a kit can't show is refused" {
   expect parse(each("C(C", "CC)")) fails :unmatched_parenthesis
   expect parse(each("C1CC", "O2")) fails :unclosed_ring
   expect parse(each("C11", "C1C1", "C=1CC#1")) fails :bad_ring
-  expect parse("C#O") fails :too_few_holes(:oxygen, 3)
-  expect parse("[CH5]") fails :too_few_holes(:carbon, 5)
+  expect parse("C#O") fails :too_few_holes(:oxygen, 2, 3)
+  expect parse("[CH5]") fails :too_few_holes(:carbon, 4, 5)
 }
 
 type Letter = Size where it < 14
@@ -81,8 +82,38 @@ test "hydrogen and the metals need brackets" {
   expect parse(symbol) fails :expected_atom
 }
 
+test "a ball that the usual kit lacks needs holes of its own, and brackets" {
+  symbol = each("Al", "Cu", "Fe", "Si", "Zn")
+  expect parse("[{symbol}]", plain.all_with_holes(1)).balls.map(ball => ball.symbol) == [symbol]
+  expect parse("[{symbol}]") fails :expected_atom
+  expect parse(symbol, plain.all_with_holes(6)) fails :expected_atom
+}
+
+test "holes never change a molecule's hydrogens" {
+  (symbol, valences) = each<(Str, List<Int>)>(
+    ("C", [4]),
+    ("N", [3, 5]),
+    ("O", [2]),
+    ("P", [3, 5]),
+    ("S", [2, 4, 6]),
+    ("Cl", [1]),
+  )
+  for sticks in 0..=6 {
+    text = symbol + "(F)".repeat(sticks)
+    needed = valences.filter(valence => valence >= sticks).min() else sticks
+    for count in 1..=6 {
+      holes = plain.all_with_holes(count)
+      if needed <= count {
+        expect parse(text, holes).balls.count(ball => ball == :hydrogen) == needed - sticks
+      } else {
+        expect parse(text, holes) fails :too_few_holes(_, _, _)
+      }
+    }
+  }
+}
+
 // Writes a random molecule as SMILES, and returns that with the model that it stands for.
-fn random_smiles(edit rng: random.Rng) -> (Text, Model) {
+fn random_smiles(holes: Holes, edit rng: random.Rng) -> (Text, Model) {
   var balls = List<Element>(), sticks = List<Stick>(), atoms = List<Text>()
   var free = List<Int>(), path = List<Size>()
   for atom in 0..1 + rng.below(9) {
@@ -101,7 +132,7 @@ fn random_smiles(edit rng: random.Rng) -> (Text, Model) {
     }
 
     balls.push(element)
-    free.push(element.holes)
+    free.push(holes.in_ball(element))
     if path.last() is some(parent) {
       before.add("(" + random_bond(parent, atom, edit free, edit sticks, edit rng))
     }
@@ -119,7 +150,7 @@ fn random_smiles(edit rng: random.Rng) -> (Text, Model) {
   }
 
   text = atoms.join("")
-  (text + ")".repeat(text.count("(") - text.count(")")), Model.of(balls, sticks))
+  (text + ")".repeat(text.count("(") - text.count(")")), Model.of(balls, sticks, holes))
 }
 
 // Joins two balls by up to three sticks, and returns the bond's symbol.
@@ -138,10 +169,14 @@ fn random_bond(
 }
 
 test "a molecule with any branches and rings reads back as it was written" {
-  var rng = random.new(7)
+  var rng = random.new(7), holes = Holes()
+  for element in Element.all {
+    if element.usual_holes == 0 { holes.set(element, element.valence) }
+  }
+
   for _ in 0..500 {
-    (text, written) = random_smiles(edit rng)
-    model = parse(text)
+    (text, written) = random_smiles(holes, edit rng)
+    model = parse(text, holes)
     expect model.balls == written.balls and model.sticks.sorted() == written.sticks.sorted()
   }
 }
