@@ -52,7 +52,11 @@ fn indented(entries: [Text]) -> List<Text> { entries.flat_map(entry => wrapped(e
 fn wrapped(line: Str, indent: Str) -> List<Text> {
   hanging = "{indent}  "
   var lines = List<Text>()
-  for piece in wrapping.at_spaces(line, card_width - F64(hanging.size), part => F64(part.size)) {
+  for piece in wrapping.at_spaces(
+    line,
+    card_width - F64(hanging.size),
+    part => F64(part.char_count()),
+  ) {
     lines.push("{if lines.is_empty() { indent } else { hanging }}{piece}")
   }
 

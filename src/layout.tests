@@ -15,3 +15,8 @@ test "breaking a line keeps its words in order, and only one that's too long ove
 test "step numbers line up" {
   expect numbered(List.filled(10, "Pull."))[9..] == ["   9. Pull.", "  10. Pull."]
 }
+
+test "an accented letter takes one column" {
+  expect wrapped("é".repeat(70) + " C1-H1", "").size == 1
+  expect wrapped("é".repeat(71) + " C1-H1", "").size == 2
+}

@@ -59,11 +59,11 @@ fn describe(parts: DifferentParts) -> Text {
 }
 
 // Someone who writes CO for the gas gets hydrogens that they didn't ask for, and with no card
-// there's no formula to show that. This is empty if both sides have only names.
+// there's no formula to show that. This is empty if both sides have only built-in names.
 fn explain_smiles(start: Side, target: Side) -> Text {
   var readings = Set<Text>()
   for term in start.terms + target.terms {
-    if term.is_smiles {
+    if not term.is_built_in {
       readings.add("{term.name} was read as {side.formula(term.model.balls)}")
     }
   }

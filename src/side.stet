@@ -1,6 +1,7 @@
 // One side of a rebuild, such as "methane + 2 O=O".
 import ./catalog { Known }
 import ./kit { Bond, Element, Holes, Model, Stick, order_in }
+import ./names { Names }
 import ./smiles
 
 const max_balls = 100_000
@@ -20,7 +21,7 @@ pub spec fn sticks_in(molecules: [Molecule], stick: Stick) -> Int {
 }
 
 // A molecule as it was written, with its count.
-pub data Term { count: Size, name: Text, is_smiles: Bool, model: Model }
+pub data Term { count: Size, name: Text, is_built_in: Bool, model: Frozen<Model> }
   where count > 0, model.balls.size > 0
 
 pub spec fn ball_count(terms: [Term]) -> Int {
@@ -54,16 +55,19 @@ pub type Problem =
   | too_many_balls
   | unknown_name(name: Text)
   | bad_smiles(text: Text, problem: smiles.Problem)
+  | cannot_build(name: Text, problem: smiles.Problem)
 
 pub fn Problem.message(self) -> Text {
   match self {
     :missing_molecule => "expected molecules with + between them, as in \"methane + 2 O=O\""
     :bad_count(term) => "\"{term}\" has a count that's zero or too large"
     :too_many_balls => "a side may have {max_balls} balls at most, hydrogens included"
-    :unknown_name(name) => "no molecule is named \"{name}\". Use SMILES, or one of: {names()}"
+    :unknown_name(name) =>
+      "no molecule is named \"{name}\". Use SMILES, or one of: {built_in_names()}"
     :bad_smiles(text, problem) =>
       "\"{text}\" is neither a known name nor usable SMILES: {problem.message()}."
         + formula_hint(text)
+    :cannot_build(name, problem) => "\"{name}\" can't be built: {problem.message()}."
   }
 }
 
@@ -76,13 +80,22 @@ fn formula_hint(text: Str) -> Str {
   }
 }
 
-fn names() -> Text { Known.all.map(known => known.title).join(", ") }
+fn built_in_names() -> Text { Known.all.map(known => known.title).join(", ") }
 
-pub fn parse(text: Str, holes: Holes = Holes()) -> Side {
+pub fn parse(text: Str, holes: Holes = Holes(), names: Names = Names()) -> Side {
+  claim if succeeds { result.model.holes == holes }
+
+  Side.of(parse_terms(text, holes, names), holes)
+}
+
+// Reads a side without laying it out.
+pub fn parse_terms(text: Str, holes: Holes, names: Names) -> List<Term> {
+  claim if succeeds { ball_count(result) <= max_balls }
+
   var terms = List<Term>()
-  for term in text.split('+') { terms.push(parse_term(term.trim(), holes)) }
+  for term in text.split('+') { terms.push(parse_term(term.trim(), holes, names)) }
   if has_too_many_balls(terms) { fail Problem.too_many_balls }
-  Side.of(terms, holes)
+  terms
 }
 
 fn has_too_many_balls(terms: [Term]) -> Bool {
@@ -142,25 +155,53 @@ pub fn Side.of(terms: [Term], holes: Holes) -> Side {
 
 const digits = ascii_set("0123456789")
 
-fn parse_term(term: Str, holes: Holes) -> Term {
+// Returns the digits that a term begins with, if any, and the rest.
+fn split_count(term: Str) -> (Str, Str) {
   count_end = term.skip(0, digits)
-  name = term[count_end..].trim()
+  (term[..count_end], term[count_end..].trim())
+}
+
+pub fn is_count_and_molecule(text: Str, names: Names) -> Bool {
+  (count, rest) = split_count(text)
+  not count.is_empty()
+    and (smiles.is_smiles(rest) or names.has(rest) or catalog.find(rest) is not none)
+}
+
+fn parse_term(term: Str, holes: Holes, names: Names) -> Term {
+  (written_count, name) = split_count(term)
+
+  // The digits may be part of a name, as in 2-propanol.
+  if names.has(term) and not smiles.is_smiles(name) { return term_of(1, term, holes, names) }
   if name.is_empty() { fail Problem.missing_molecule }
 
-  count = if count_end == 0 {
+  count = if written_count.is_empty() {
     1
   } else {
-    parse_count(term[..count_end]) else fail Problem.too_many_balls
+    parse_count(written_count) else fail Problem.too_many_balls
   }
 
   if count == 0 { fail Problem.bad_count(term) }
+  term_of(count, name, holes, names)
+}
+
+fn term_of(count: Size, name: Str, holes: Holes, names: Names) -> Term {
+  // Names ignore case, but a molecule that's named "co" mustn't capture the SMILES CO.
+  if names.find(name) is some(own) and not smiles.is_smiles(name) {
+    return Term { count, name: own.title, is_built_in: false, model: own.model }
+  }
 
   known = catalog.find(name)
   model = smiles.parse(known?.smiles else name, holes) catch e {
+    if known is not none { fail Problem.cannot_build(name, e) }
     fail if is_like_name(name) { Problem.unknown_name(name) } else { Problem.bad_smiles(name, e) }
   }
 
-  Term { count, name: known?.title else name, is_smiles: known is none, model }
+  Term {
+    count,
+    name: known?.title else name,
+    is_built_in: known is not none,
+    model: Frozen.of(model),
+  }
 }
 
 // Only chooses which advice to give. In SMILES, even if it's aromatic, three or more letters in a

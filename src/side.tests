@@ -1,3 +1,5 @@
+import ./plain
+
 test "counts, names and SMILES can be mixed" {
   parsed = parse(" Carbon  Dioxide+2[H][H] + 1 O ")
   expect parsed.title == "carbon dioxide + 2 [H][H] + O"
@@ -58,4 +60,64 @@ test "a side is refused just if its balls, with their hydrogens, are more than 1
 
 test "one molecule can have too many balls" {
   expect parse("C".repeat(33_333)) fails :too_many_balls
+}
+
+fn own_names() -> Names {
+  var names = Names()
+  for (name, text) in [
+    ("Lactic  Acid", "CC(O)C(=O)O"),
+    ("Éther", "CCOCC"),
+    ("Oxygen", "[O]"),
+    ("2-propanol", "CC(O)C"),
+    ("co", "[C]=O"),
+    ("c#o", "[C]=O"),
+    ("2 no", "[N]=O"),
+  ] {
+    names.add(name, smiles.parse(text))
+  }
+
+  names
+}
+
+// Gives a side's title and its formula.
+fn reading(text: Str) -> Text {
+  parsed = parse(text, Holes(), own_names())
+  "{parsed.title}: {formula(parsed.model.balls)}"
+}
+
+test "my names ignore case and extra spaces, and keep my spelling" {
+  expect reading("2 lactic   ACID + éTHER") == "2 Lactic Acid + Éther: C10H22O7"
+}
+
+test "my name replaces a built-in one" {
+  expect reading("oxygen + water") == "Oxygen + water: H2O2"
+}
+
+test "my name may begin with a digit" {
+  expect reading(each("2-propanol", "1 2-Propanol")) == "2-propanol: C3H8O"
+  expect reading("3 2-propanol") == "3 2-propanol: C9H24O3"
+  expect reading("32-propanol") fails Problem.unknown_name("-propanol")
+}
+
+test "good SMILES is read as SMILES, even if it's one of my names in another case" {
+  expect reading("Co") == "co: CO" and reading("CO") == "CO: CH4O"
+  expect reading("2 No") == "2 no: NO" and reading("2 NO") == "2 NO: H6N2O2"
+  expect reading("C#O") fails Problem.bad_smiles(_, :too_few_holes(:oxygen, 2, 3))
+}
+
+test "a count and a molecule are told from a name that begins with a digit" {
+  for text in ["2 butane", "2Butane", "0 water", "1 CO", "2[Fe]", "3 2-propanol", "2 lactic acid"] {
+    expect is_count_and_molecule(text, own_names())
+  }
+
+  for text in ["butane", "2-butene", "2 butene", "12-propanol", "7"] {
+    expect not is_count_and_molecule(text, own_names())
+  }
+}
+
+test "a built-in molecule that needs more holes isn't called unknown" {
+  expect parse("water", plain.all_with_holes(1)) fails :cannot_build(
+    "water",
+    :too_few_holes(:oxygen, 1, 2),
+  )
 }

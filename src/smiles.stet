@@ -63,6 +63,14 @@ pub fn parse(text: Str, holes: Holes = Holes()) -> Model {
   skeleton.with_hydrogens(holes)
 }
 
+// Whether it's written as good SMILES, even if a kit lacks the balls or the holes to build it.
+pub fn is_smiles(text: Str) -> Bool {
+  var holes = Holes()
+  for element in Element.all { holes.set(element, kit.max_holes) }
+  _ = parse(text, holes) catch e { return e is :too_few_holes(_, _, _) }
+  true
+}
+
 fn parse_bond(edit input: Scanner) -> Int? {
   if input.eat("-") { 1 } else if input.eat("=") { 2 } else if input.eat("#") { 3 } else { none }
 }
