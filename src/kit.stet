@@ -28,7 +28,7 @@ pub const max_holes = 6
 
 pub type HoleCount = Int where 1 <= it <= max_holes
 
-const element_count = Element.all.size
+pub const element_count = Element.all.size
 
 // The holes in a kit's balls. `Holes()` is the usual kit.
 pub type Holes { own: [HoleCount?; element_count] }
