@@ -4,7 +4,7 @@ import ./kit { Bond, Element, Holes, Model, Stick, order_in }
 import ./names { Names }
 import ./smiles
 
-const max_balls = 100_000
+pub const max_balls = 100_000
 
 // A molecule has the balls from `first` up to `end` of its side's model.
 pub data Molecule { name: Text, first: Size, end: Size, bonds: List<Bond> }

@@ -1,0 +1,143 @@
+// Reads a booklet's file, and finds every line that has a mistake.
+import ./kit { Holes, Model }
+import ./names { Names }
+import ./side { Side, Term, ball_count, max_balls }
+import ./smiles
+
+pub data Booklet { holes: Holes, entries: List<Entry> }
+
+// A lesson as it's written. Its sides are only laid out when they're asked for, so that many
+// lessons with large counts don't use up the memory.
+pub type Entry {
+  pub readonly line: Size,
+  pub readonly title: Text,
+  start_terms: List<Term>,
+  target_terms: List<Term>,
+}
+  claim ball_count(@start_terms) <= max_balls and ball_count(@target_terms) <= max_balls
+
+pub fn Entry.start(self, holes: Holes) -> Side { Side.of(@start_terms, holes) }
+
+pub fn Entry.target(self, holes: Holes) -> Side { Side.of(@target_terms, holes) }
+
+pub data BadFile { messages: List<Text> }
+
+table Keyword | label: Str? {
+  molecule    | "name"
+  lesson      | "title"
+}
+
+// As in "KEYWORD LABEL: VALUE".
+type Line { number: Size, keyword: Keyword, label: Str, value: Str }
+
+type Mistake { message: Text }
+
+type Mistakes { by_line: Map<Size, Text> = Map() }
+
+// A line is reported once, for its first mistake.
+fn Mistakes.add(edit self, line: Size, message: Str) {
+  if not @by_line.has(line) { @by_line[line] = message }
+}
+
+pub fn about_line(line: Size, message: Str) -> Text { "line {line}: {message}" }
+
+// Lines come in any order, so each kind is read after those that it depends on.
+pub fn parse(text: Str) -> Booklet {
+  var mistakes = Mistakes {}
+  lines = read_lines(text, edit mistakes)
+  holes = Holes()
+  names = read_names(lines.filter(line => line.keyword == :molecule), holes, edit mistakes)
+
+  lessons = lines.filter(line => line.keyword == :lesson)
+  var entries = List<Entry>()
+  for line in lessons {
+    entries.push(parse_entry(line, holes, names)) catch e { mistakes.add(line.number, e.message) }
+  }
+
+  var messages =
+    mistakes.by_line.keys().sorted().map(line => about_line(line, mistakes.by_line[line]))
+  if lessons.is_empty() { messages.push("the file has no lesson") }
+  if not messages.is_empty() { fail BadFile { messages } }
+  Booklet { holes, entries }
+}
+
+fn read_lines(text: Str, edit mistakes: Mistakes) -> List<Line> {
+  var lines = List<Line>()
+  for at, line in text.lines() {
+    if line.is_blank() or line.trim().starts_with("#") { continue }
+    lines.push(parse_line(at + 1, line.trim())) catch e { mistakes.add(at + 1, e.message) }
+  }
+
+  lines
+}
+
+fn parse_line(number: Size, text: Str) -> Line {
+  (head, value) = text.cut(':')
+  keyword = Keyword.from_name(head.words().first() else "") else fail Mistake {
+    message: "a line has to begin with one of: {Keyword.all.map(each => each.name).join(", ")}",
+  }
+
+  rest = value else fail Mistake { message: "the line has no colon" }
+  label = head[keyword.name.size..].trim()
+  if keyword.label is some(noun) and label.is_empty() {
+    fail Mistake { message: "a {keyword.name} needs a {noun} before the colon" }
+  }
+
+  Line { number, keyword, label, value: rest.trim() }
+}
+
+fn read_names(lines: [Line], holes: Holes, edit mistakes: Mistakes) -> Names {
+  var names = Names()
+  for line in lines {
+    if names.has(line.label) {
+      mistakes.add(line.number, "the name \"{line.label}\" is given twice")
+      continue
+    }
+
+    model = smiles.parse(line.value, holes) catch e {
+      mistakes.add(line.number, "\"{line.value}\" isn't usable SMILES: {e.message()}.")
+      stand_in()
+    }
+
+    names.add(line.label, model)
+  }
+
+  for line in lines {
+    if name_problem(line.label, names) is some(problem) {
+      mistakes.add(line.number, "the name \"{line.label}\" {problem}")
+    }
+  }
+
+  names
+}
+
+// A name whose SMILES is wrong stands for one ball. There'll be no booklet, but the lessons that
+// use the name are then only reported for mistakes of their own.
+fn stand_in() -> Model {
+  Model.of([:carbon], []) catch _ { panic("it has no sticks") }
+}
+
+fn name_problem(name: Str, names: Names) -> Str? {
+  if name.has('+') or name.has('>') { return "can't have + or >" }
+  if smiles.is_smiles(name) { return "reads as SMILES" }
+  if side.is_count_and_molecule(name, names) { return "reads as a count and a molecule" }
+  none
+}
+
+fn parse_entry(line: Line, holes: Holes, names: Names) -> Entry {
+  [start, target] = line.value.split_text("->").list()
+    else fail Mistake { message: "expected two sides with -> between them" }
+
+  Entry {
+    line: line.number,
+    title: line.label,
+    start_terms: parse_side("start", start, holes, names),
+    target_terms: parse_side("target", target, holes, names),
+  }
+}
+
+fn parse_side(which: Str, text: Str, holes: Holes, names: Names) -> List<Term> {
+  side.parse_terms(text, holes, names) catch e {
+    fail Mistake { message: "in the {which}, {e.message()}" }
+  }
+}
