@@ -1,10 +1,11 @@
 // Reads a booklet's file, and finds every line that has a mistake.
-import ./kit { Holes, Model }
+import ./kit { Element, HoleCount, Holes, Model }
 import ./names { Names }
 import ./side { Side, Term, ball_count, max_balls }
 import ./smiles
+import ./stock { Stock }
 
-pub data Booklet { holes: Holes, entries: List<Entry> }
+pub data Booklet { holes: Holes, box: Stock?, entries: List<Entry> }
 
 // A lesson as it's written. Its sides are only laid out when they're asked for, so that many
 // lessons with large counts don't use up the memory.
@@ -23,6 +24,8 @@ pub fn Entry.target(self, holes: Holes) -> Side { Side.of(@target_terms, holes) 
 pub data BadFile { messages: List<Text> }
 
 table Keyword | label: Str? {
+  holes       | none
+  box         | none
   molecule    | "name"
   lesson      | "title"
 }
@@ -45,7 +48,8 @@ pub fn about_line(line: Size, message: Str) -> Text { "line {line}: {message}" }
 pub fn parse(text: Str) -> Booklet {
   var mistakes = Mistakes {}
   lines = read_lines(text, edit mistakes)
-  holes = Holes()
+  holes = read_holes(lines.filter(line => line.keyword == :holes), edit mistakes)
+  box = read_box(lines.filter(line => line.keyword == :box), edit mistakes)
   names = read_names(lines.filter(line => line.keyword == :molecule), holes, edit mistakes)
 
   lessons = lines.filter(line => line.keyword == :lesson)
@@ -58,7 +62,7 @@ pub fn parse(text: Str) -> Booklet {
     mistakes.by_line.keys().sorted().map(line => about_line(line, mistakes.by_line[line]))
   if lessons.is_empty() { messages.push("the file has no lesson") }
   if not messages.is_empty() { fail BadFile { messages } }
-  Booklet { holes, entries }
+  Booklet { holes, box, entries }
 }
 
 fn read_lines(text: Str, edit mistakes: Mistakes) -> List<Line> {
@@ -83,7 +87,81 @@ fn parse_line(number: Size, text: Str) -> Line {
     fail Mistake { message: "a {keyword.name} needs a {noun} before the colon" }
   }
 
+  if keyword.label is none and not label.is_empty() {
+    fail Mistake { message: "expected a colon right after {keyword.name}" }
+  }
+
   Line { number, keyword, label, value: rest.trim() }
+}
+
+fn read_holes(lines: [Line], edit mistakes: Mistakes) -> Holes {
+  var holes = Holes(), listed = Set<Element>()
+  for at, line in lines {
+    if at > 0 { mistakes.add(line.number, "the holes are given twice") }
+    for item in line.value.split(',') {
+      add_holes(edit holes, edit listed, item.trim()) catch e {
+        mistakes.add(line.number, e.message)
+
+        // No other line is blamed for holes that this item may have been meant to give.
+        for element in mentioned_in(item) { holes.set(element, kit.max_holes) }
+      }
+    }
+  }
+
+  holes
+}
+
+fn add_holes(edit holes: Holes, edit listed: Set<Element>, item: Str) {
+  [symbol, digits] = item.words().list() else fail Mistake {
+    message: "expected an element and its holes, as in \"O 3\", but found \"{item}\"",
+  }
+
+  element = parse_element(symbol)
+  count = parse_hole_count(digits)
+    else fail Mistake { message: "{symbol} has to have 1 to {kit.max_holes} holes" }
+  if not listed.add(element) { fail Mistake { message: "{symbol} is listed twice" } }
+  holes.set(element, count)
+}
+
+fn parse_hole_count(digits: Str) -> HoleCount? { HoleCount.of(try digits.parse_digits(10)) }
+
+fn parse_element(symbol: Str) -> Element {
+  Element.all.first_where(element => element.symbol == symbol)
+    else fail Mistake { message: "no ball has the symbol \"{symbol}\"" }
+}
+
+fn mentioned_in(item: Str) -> List<Element> {
+  words = item.bytes.chunks_by(byte => byte.is_letter())
+  Element.all.filter(element => words.any(word => word.equals_no_case_ascii(element.symbol)))
+}
+
+fn read_box(lines: [Line], edit mistakes: Mistakes) -> Stock? {
+  first = try lines.first()
+  for line in lines[1..] { mistakes.add(line.number, "the box is given twice") }
+  parse_box(first.value) catch e {
+    mistakes.add(first.number, e.message)
+    none
+  }
+}
+
+fn parse_box(text: Str) -> Stock {
+  var box = Stock(), listed = Set<Text>()
+  for item in text.split(',') {
+    [digits, part] = item.words().list() else fail bad_box_item(item)
+
+    // A count that's too large to hold is still more than any lesson needs.
+    count = digits.bytes.parse_size_clamped() else fail bad_box_item(item)
+    if not listed.add(part) { fail Mistake { message: "{part} is listed twice" } }
+    if part == "sticks" { box.sticks = count } else { box.set_balls(parse_element(part), count) }
+  }
+
+  box
+}
+
+fn bad_box_item(item: Str) -> Mistake {
+  Mistake {
+    message: "expected a count such as \"6 C\" or \"24 sticks\", but found \"{item.trim()}\"",
+  }
 }
 
 fn read_names(lines: [Line], holes: Holes, edit mistakes: Mistakes) -> Names {

@@ -74,3 +74,70 @@ test "every line with a mistake is reported once, in order, and no other" {
     "nonsense",
   ]) == [1, 3, 5, 6]
 }
+
+test "holes apply to the whole file, and only to the elements that are listed" {
+  parsed = parse("lesson A: [Fe] + gas -> [Fe] + C#O\nmolecule gas: C#O\nholes :O  3 ,Fe 1, H 6")
+  expect [Element.oxygen, :iron, :hydrogen, :carbon, :zinc].map(each => parsed.holes.in_ball(each))
+    == [3, 1, 6, 4, 0]
+}
+
+test "what the box doesn't list counts as 0, and there needn't be a box" {
+  expect parse("box: 24 sticks , 2  Fe,0 N, 6 C\n{good_lesson}").box?.listing()
+    == "6 C, 2 Fe, 24 sticks"
+  expect parse("box: 1 C\n{good_lesson}").box?.listing() == "1 C, 0 sticks"
+  expect parse("box: {"9".repeat(30)} sticks\n{good_lesson}").box?.sticks == 1 << 56
+  expect parse(good_lesson).box is none
+}
+
+test "a mistake in the holes or the box says what's wrong" {
+  (line, message) = each(
+    ("holes:", "expected an element and its holes"),
+    ("holes: O 3,", "expected an element and its holes"),
+    ("holes: O3", "expected an element and its holes"),
+    ("holes: O 0", "O has to have 1 to 6 holes"),
+    ("holes: O 7", "O has to have 1 to 6 holes"),
+    ("holes: O +3", "O has to have 1 to 6 holes"),
+    ("holes: Au 1", "no ball has the symbol \"Au\""),
+    ("holes: O 3, O 3", "O is listed twice"),
+    ("holes here: O 3", "expected a colon right after holes"),
+    ("box:", "expected a count"),
+    ("box: C 6", "expected a count"),
+    ("box: -1 C", "expected a count"),
+    ("box: 6 C 12 H", "expected a count"),
+    ("box: 6 c", "no ball has the symbol \"c\""),
+    ("box: 0 C, 1 C", "C is listed twice"),
+    ("box: 0 sticks, 1 C, 0 sticks", "sticks is listed twice"),
+  )
+  expect blamed([good_lesson, line]) == [2]
+  expect messages_for([good_lesson, line])[0].contains(message)
+}
+
+test "the holes and the box are given once at most" {
+  expect messages_for([
+    "holes: O 3",
+    "box: 1 C",
+    "holes: Fe 2",
+    "box: 1 H",
+    "lesson A: [Fe] -> [Fe]",
+  ]) == ["line 3: the holes are given twice", "line 4: the box is given twice"]
+}
+
+test "a molecule that my balls can't build is a mistake where it's written" {
+  expect blamed([
+    "holes: O 1, Zn 2",
+    "molecule unused: O=O",
+    "molecule iron: [Fe]",
+    "lesson Built in: water -> water",
+    "lesson SMILES: [Zn]=O -> [Zn] + [O]",
+    "lesson Fine: [Zn][O] -> [Zn] + [O]",
+  ]) == [2, 3, 4, 5]
+}
+
+test "a mistyped item of the holes excuses its own element, and no other" {
+  expect blamed([
+    "holes: {each("Fe 9", "Fe2", "2 fe", "Fe 1, Fe 2")}, S 2",
+    "lesson A: [Fe]=O -> [Fe] + [O]",
+    "molecule fumes: O=S=O",
+    "molecule zinc: [Zn]",
+  ]) == [1, 3, 4]
+}
