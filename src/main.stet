@@ -7,7 +7,7 @@ import system
 import ./layout
 import ./lesson { Lesson }
 import ./old_module { DifferentParts, WrongMatching, WrongPartsCheck }
-import ./parts { Mismatch }
+import ./refusals { describe, explain_smiles }
 import ./sheet { Sheet }
 import ./side { Side }
 
@@ -37,39 +37,6 @@ fn read_side(name: Str, text: Str) -> Side {
   side.parse(text) catch e {
     fail Failure { trouble: :bad_input, message: "{name}: {e.message()}" }
   }
-}
-
-spec fn states(part: Mismatch) -> [u8] {
-  part.element.bytes
-    + " is "
-    + signed_decimal(part.in_start)
-    + " in the start and "
-    + signed_decimal(part.in_target)
-    + " in the target"
-}
-
-fn describe(parts: DifferentParts) -> Text {
-  claim result.ends_with(parts.mismatches.map(part => states(part)).join(", and "))
-
-  counts = parts.mismatches.map(part => {
-    "{part.element} is {part.in_start} in the start and {part.in_target} in the target"
-  })
-
-  "the two sides need the same balls, but {counts.join(", and ")}"
-}
-
-// Someone who writes CO for the gas gets hydrogens that they didn't ask for, and with no card
-// there's no formula to show that. This is empty if both sides have only built-in names.
-fn explain_smiles(start: Side, target: Side) -> Text {
-  var readings = Set<Text>()
-  for term in start.terms + target.terms {
-    if not term.is_built_in {
-      readings.add("{term.name} was read as {side.formula(term.model.balls)}")
-    }
-  }
-
-  if readings.is_empty() { return "" }
-  ". {readings.keys().join(", and ")}. An atom in brackets gets no unwritten hydrogens, as in [C]=O."
 }
 
 fn run(options: Options) {

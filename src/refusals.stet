@@ -1,0 +1,61 @@
+// Says why a lesson that was read can't have a card.
+import ./booklet { Booklet }
+import ./old_module { DifferentParts }
+import ./parts { Mismatch }
+import ./side { Side }
+import ./stock { Stock }
+
+spec fn states(part: Mismatch) -> [u8] {
+  part.element.bytes
+    + " is "
+    + signed_decimal(part.in_start)
+    + " in the start and "
+    + signed_decimal(part.in_target)
+    + " in the target"
+}
+
+pub fn describe(found: DifferentParts) -> Text {
+  claim result.ends_with(found.mismatches.map(part => states(part)).join(", and "))
+
+  counts = found.mismatches.map(part => {
+    "{part.element} is {part.in_start} in the start and {part.in_target} in the target"
+  })
+
+  "the two sides need the same balls, but {counts.join(", and ")}"
+}
+
+// Someone who writes CO for the gas gets hydrogens that they didn't ask for, and with no card
+// there's no formula to show that. This is empty if both sides have only built-in names.
+pub fn explain_smiles(start: Side, target: Side) -> Text {
+  var readings = Set<Text>()
+  for term in start.terms + target.terms {
+    if not term.is_built_in {
+      readings.add("{term.name} was read as {side.formula(term.model.balls)}")
+    }
+  }
+
+  if readings.is_empty() { return "" }
+  ". {readings.keys().join(", and ")}. An atom in brackets gets no unwritten hydrogens, as in [C]=O."
+}
+
+// Returns a message for each lesson whose sides have different balls, or that doesn't fit the box.
+pub fn of_booklet(book: Booklet) -> List<Text> {
+  var messages = List<Text>()
+  for entry in book.entries {
+    if of_lesson(entry.start(book.holes), entry.target(book.holes), book.box) is some(message) {
+      messages.push(booklet.about_line(entry.line, message))
+    }
+  }
+
+  messages
+}
+
+fn of_lesson(start: Side, target: Side, box: Stock?) -> Text? {
+  mismatches = parts.differences(start.model, target.model)
+  if not mismatches.is_empty() {
+    return describe(DifferentParts { mismatches }) + explain_smiles(start, target)
+  }
+
+  shortages = stock.shortages(stock.needed(start.model, target.model), try box)
+  if shortages.is_empty() { none } else { shortages.join(", and ") }
+}
