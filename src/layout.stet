@@ -28,6 +28,10 @@ pub fn text(sheet: Sheet) -> Text {
   lines.join("\n") + "\n"
 }
 
+pub fn booklet_page(number: Int, title: Str, sheet: Sheet) -> Text {
+  "Lesson {number}: {title}\n\n{text(sheet)}\n"
+}
+
 fn numbered(steps: [Text]) -> List<Text> {
   claim result.size == steps.size + 1
   claim every at, step in steps {

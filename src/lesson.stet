@@ -16,6 +16,9 @@ pub type Lesson {
   // The card never takes more moves than the old one.
   claim @card.moves.size <= @old_card.moves.size
 
+// Whether its card says so. One with no moves is the shortest, however far the search got.
+pub fn Lesson.stopped_early(self) -> Bool { not @is_shortest and not @card.moves.is_empty() }
+
 // Searches the whole lesson. If its counts have a common divisor, this also searches the single
 // lesson, and uses copies of that one's card if they take fewer moves.
 pub fn Lesson.plan(start: Side, target: Side, max_work: Size) -> Lesson {

@@ -1,15 +1,19 @@
 // rebuild [--effort N] START TARGET
+// rebuild [--effort N] --booklet FILE
 //
-// Prints a lesson card that shows how to rebuild one set of molecule models into another.
+// Prints a lesson card that shows how to rebuild one set of molecule models into another, or a
+// booklet of such cards.
 import cli
 import io
 import system
+import ./booklet { Booklet }
 import ./layout
 import ./lesson { Lesson }
 import ./old_module { DifferentParts, WrongMatching, WrongPartsCheck }
 import ./refusals { describe, explain_smiles }
 import ./sheet { Sheet }
 import ./side { Side }
+import ./summary { Outcome }
 
 const work_per_effort = 1_000_000
 
@@ -18,32 +22,57 @@ type Effort = Int where 0 <= it <= 1_000_000_000
 
 // Prints which sticks to pull and add to rebuild one set of molecule models into another.
 data Options {
-  start: Text,           // names or SMILES, as in "methane + 2 O=O"
-  target: Text,          // the same, as in "carbon dioxide + 2 water"
+  start: Text?,          // names or SMILES, as in "methane + 2 O=O"
+  target: Text?,         // the same, as in "carbon dioxide + 2 water"
+  booklet: cli.File?,    // print a card for each lesson in this file, in place of START and TARGET
   effort: Effort = 100,  // how long to search before settling for the best card so far
 }
 
-Options is cli.Cli { start as "START", target as "TARGET", effort as "--effort N" }
+Options is cli.Cli {
+  start as "START", target as "TARGET", booklet as "--booklet FILE", effort as "--effort N"
+}
 
 table Trouble     | exit_code: u8 {
   different_parts | 1
+  lessons_refused | 1
   bad_input       | 2
   no_card         | 3
 }
 
-type Failure { trouble: Trouble, message: Text }
+type Failure { trouble: Trouble, messages: List<Text> }
 
 fn read_side(name: Str, text: Str) -> Side {
   side.parse(text) catch e {
-    fail Failure { trouble: :bad_input, message: "{name}: {e.message()}" }
+    fail Failure { trouble: :bad_input, messages: ["{name}: {e.message()}"] }
   }
 }
 
-fn run(options: Options) {
+fn plan(start: Side, target: Side, effort: Effort) -> Lesson {
+  proved require start.model.holes == target.model.holes
+
+  Lesson.plan(start, target, effort * work_per_effort) catch e {
+    fail match e {
+      DifferentParts(parts) => Failure {
+        trouble: :different_parts,
+        messages: [describe(parts) + explain_smiles(start, target)],
+      }
+      WrongPartsCheck(_) => Failure {
+        trouble: :no_card,
+        messages: ["the old module's parts check is wrong"],
+      }
+      WrongMatching(_) => Failure {
+        trouble: :no_card,
+        messages: ["the old module's matching is wrong"],
+      }
+    }
+  }
+}
+
+fn print_card(start_text: Str, target_text: Str, effort: Effort) {
   // What's printed is the card for the two sides that were asked for.
   claim before Sheet.of(from, to, planned) {
-    from == side.parse(options.start)
-      and to == side.parse(options.target)
+    from == side.parse(start_text)
+      and to == side.parse(target_text)
       and last Lesson.plan returned lesson
       and lesson == planned
   }
@@ -56,46 +85,75 @@ fn run(options: Options) {
   claim before io.write_stdout(_) { Lesson.plan returned _ }
   claim never uses Stdout except [io.write_stdout]
 
-  claim before Lesson.plan(_, _, max_work) { max_work == options.effort * work_per_effort }
+  claim before Lesson.plan(_, _, max_work) { max_work == effort * work_per_effort }
 
   // Sides are said to differ just if the parts check found that they do, and by what it found.
   claim before Lesson.plan(from, to, _) {
-    from == side.parse(options.start) and to == side.parse(options.target)
+    from == side.parse(start_text) and to == side.parse(target_text)
   }
 
   claim (fails Failure { trouble: :different_parts, .. }) == Lesson.plan failed DifferentParts(_)
-  claim if fails Failure { trouble: :different_parts, message } {
+  claim if fails Failure { trouble: :different_parts, messages } {
     any Lesson.plan(_, _, _) failed DifferentParts(parts) {
-      message
-        == describe(parts) + explain_smiles(side.parse(options.start), side.parse(options.target))
+      messages.size == 1
+        and messages[0]
+          == describe(parts) + explain_smiles(side.parse(start_text), side.parse(target_text))
     }
   }
 
   // A card is only refused if a side can't be read, no lesson can be planned or the write fails.
   claim fails == (side.parse failed _ or Lesson.plan failed _ or io.write_stdout failed _)
-  claim before side.parse(text) { text == options.start or text == options.target }
+  claim before side.parse(text) { text == start_text or text == target_text }
 
-  start = read_side("START", options.start)
-  target = read_side("TARGET", options.target)
-  lesson = Lesson.plan(start, target, options.effort * work_per_effort) catch e {
-    fail match e {
-      DifferentParts(parts) => Failure {
-        trouble: :different_parts,
-        message: describe(parts) + explain_smiles(start, target),
-      }
-      WrongPartsCheck(_) => Failure {
-        trouble: :no_card,
-        message: "the old module's parts check is wrong",
-      }
-      WrongMatching(_) => Failure {
-        trouble: :no_card,
-        message: "the old module's matching is wrong",
-      }
+  start = read_side("START", start_text)
+  target = read_side("TARGET", target_text)
+  lesson = plan(start, target, effort)
+  io.write_stdout(layout.text(Sheet.of(start, target, lesson))) catch e {
+    fail Failure { trouble: :no_card, messages: ["the card is incomplete: {e}"] }
+  }
+}
+
+fn read_booklet(file: Path) -> Booklet {
+  text = io.read_text(file) catch e { fail Failure { trouble: :bad_input, messages: ["{e}"] } }
+  book = booklet.parse(text) catch e { fail Failure { trouble: :bad_input, messages: e.messages } }
+  messages = refusals.of_booklet(book)
+  if not messages.is_empty() { fail Failure { trouble: :lessons_refused, messages } }
+  book
+}
+
+// Each card is printed as it's made, since many large ones wouldn't all fit in memory.
+fn print_booklet(book: Booklet, effort: Effort) {
+  var outcomes = List<Outcome>()
+  for at, entry in book.entries {
+    start = entry.start(book.holes)
+    target = entry.target(book.holes)
+    lesson = plan(start, target, effort) catch e {
+      fail Failure { ..e, messages: e.messages.map(each => booklet.about_line(entry.line, each)) }
     }
+
+    print_page(layout.booklet_page(at + 1, entry.title, Sheet.of(start, target, lesson)))
+    outcomes.push(Outcome.of(lesson))
   }
 
-  io.write_stdout(layout.text(Sheet.of(start, target, lesson))) catch e {
-    fail Failure { trouble: :no_card, message: "the card is incomplete: {e}" }
+  print_page(summary.text(outcomes))
+}
+
+fn print_page(text: Str) {
+  io.write_stdout(text) catch e {
+    fail Failure { trouble: :no_card, messages: ["the booklet is incomplete: {e}"] }
+  }
+}
+
+fn bad_usage(message: Str) -> Failure {
+  Failure { trouble: :bad_input, messages: ["{message} (see --help)"] }
+}
+
+fn run(options: Options) {
+  match (options.booklet, options.start, options.target) {
+    (some(file), none, none) => print_booklet(read_booklet(file.path()), options.effort)
+    (some(_), _, _) => fail bad_usage("--booklet goes in place of START and TARGET")
+    (none, some(start), some(target)) => print_card(start, target, options.effort)
+    (none, _, _) => fail bad_usage("too few arguments for START TARGET: expected 2")
   }
 }
 
@@ -108,9 +166,16 @@ fn main() -> u8 {
   claim not cli.read<Options> returned _ or run called
   claim every run(_) failed failure { result == failure.trouble.exit_code }
 
-  options = cli.read<Options>("rebuild") catch e { return cli.report(e) }
+  options = cli.read<Options>("rebuild") catch e {
+    if e.reason is not :too_many { return cli.report(e) }
+
+    // The library's own message would say that fewer than two will do.
+    return cli.report(cli.invalid("rebuild", "too many arguments for START TARGET: expected 2"))
+  }
+
   run(options) catch failure {
-    return io.report(failure.trouble.exit_code, "rebuild: {system.unquoted_line(failure.message)}")
+    for message in failure.messages { Log.line("rebuild: {system.unquoted_line(message)}") }
+    return failure.trouble.exit_code
   }
 
   0

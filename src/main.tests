@@ -1,10 +1,11 @@
 import random
-import system { FakeEnv, FakeLog, FakeStdout }
+import system { FakeDisk, FakeEnv, FakeLog, FakeStdout }
 import ./old_module { OldModule }
 import ./parts { Mismatch }
 import ./plain { Terms }
 
 with Env = FakeEnv.new(), Log = FakeLog.new(), Stdout, Console = FakeStdout.new()
+with Fs, Disk, FileInfo, FileControl = FakeDisk.new()
 
 fn rebuild(take arguments: List<Text>) -> u8 {
   Env.arguments = arguments
@@ -411,4 +412,364 @@ test "a card that can't be written is reported" {
   Stdout.write_unbuffered.answer_next(:failed(:full))
   expect rebuild(["water", "water"]) == 3
   expect Log.lines[0].starts_with("rebuild: the card is incomplete: ")
+}
+
+fn rebuild_booklet(file: Str, options: [Text] = []) -> u8 {
+  Fs.files["kit.txt"] = copy file.bytes
+  rebuild(options + ["--booklet", "kit.txt"])
+}
+
+test "a whole booklet, with my names and my box" {
+  file = """
+    # The starter kit
+    box: 6 C, 12 H, 6 O, 4 Cl, 1 Mg, 24 sticks
+
+    lesson Sour milk: glucose -> 2 Lactic  Acid
+    lesson Fizzing metal: magnesium + 2 hydrogen chloride -> magnesium chloride + hydrogen
+
+    molecule lactic acid: CC(O)C(=O)O
+    molecule magnesium: [Mg]
+    molecule magnesium chloride: Cl[Mg]Cl
+
+    """
+  expect rebuild_booklet(file) == 0
+  expect Stdout.out == """
+    Lesson 1: Sour milk
+
+    glucose -> 2 lactic acid
+
+    Balls: 6 C, 12 H, 6 O
+    Sticks: 24
+
+    Start with these, and label the balls:
+      glucose (C6H12O6): O1-C1 O1-H1 C1-C2 C1-H2 C1-H3 C2-O2 C2-C6 C2-H4 O2-C3
+        C3-O3 C3-C4 C3-H5 O3-H6 C4-O4 C4-C5 C4-H7 O4-H8 C5-O5 C5-C6 C5-H9 O5-H10
+        C6-O6 C6-H11 O6-H12
+
+    Steps:
+       1. Pull a stick between O1 and C1.
+       2. Pull a stick between C2 and O2.
+       3. Pull a stick between C3 and H5.
+       4. Pull a stick between C5 and O5.
+       5. Pull a stick between C5 and C6.
+       6. Pull a stick between C6 and H11.
+       7. Pull a stick between O6 and H12.
+       8. Add a stick between O1 and C6.
+       9. Add a stick between C1 and H5.
+      10. Add a stick between C2 and O5.
+      11. Add a stick between O2 and C3.
+      12. Add a stick between C5 and H11.
+      13. Add a stick between C5 and H12.
+      14. Add a stick between C6 and O6.
+
+    You now have:
+      lactic acid (C3H6O3): C1-C2 C1-H2 C1-H3 C1-H5 C2-O5 C2-C6 C2-H4 O5-H10
+        C6=O6 C6-O1 O1-H1
+      lactic acid (C3H6O3): C5-C4 C5-H9 C5-H11 C5-H12 C4-O4 C4-C3 C4-H7 O4-H8
+        C3=O2 C3-O3 O3-H6
+
+    Moves: 14, which is 4 fewer than the old card's 18.
+    No card can take fewer moves.
+    This card is for rebuilding models. It doesn't show how a real reaction goes.
+
+    Lesson 2: Fizzing metal
+
+    magnesium + 2 hydrogen chloride -> magnesium chloride + hydrogen
+
+    Balls: 2 H, 2 Cl, 1 Mg
+    Sticks: 2, and 1 more for the rebuild
+
+    Start with these, and label the balls:
+      magnesium (Mg): Mg1
+      hydrogen chloride (HCl): Cl1-H1
+      hydrogen chloride (HCl): Cl2-H2
+
+    Steps:
+      1. Pull a stick between Cl1 and H1.
+      2. Pull a stick between Cl2 and H2.
+      3. Add a stick between Mg1 and Cl1.
+      4. Add a stick between Mg1 and Cl2.
+      5. Add a stick between H1 and H2.
+
+    You now have:
+      magnesium chloride (Cl2Mg): Cl1-Mg1 Mg1-Cl2
+      hydrogen (H2): H1-H2
+
+    Moves: 5, the same as the old card.
+    No card can take fewer moves.
+    This card is for rebuilding models. It doesn't show how a real reaction goes.
+
+    Lessons: 2
+    Moves: 19, against 23 on the old cards.
+    Smallest box: 6 C, 12 H, 2 Cl, 1 Mg, 6 O, 24 sticks
+
+    """
+}
+
+test "a booklet with my own holes and metals" {
+  file = """
+    lesson Smelting: copper oxide + charcoal -> copper + carbon monoxide
+    lesson Iron and sulfur: [Fe] + [S] -> iron sulfide
+    molecule copper oxide: [Cu]=O
+    molecule charcoal: [C]
+    molecule copper: [Cu]
+    molecule carbon monoxide: [C]#[O]
+    molecule iron sulfide: [Fe]=S
+    holes: O 3, Cu 2, Fe 2, S 2
+
+    """
+  expect rebuild_booklet(file) == 0
+  expect Stdout.out == """
+    Lesson 1: Smelting
+
+    copper oxide + charcoal -> copper + carbon monoxide
+
+    Balls: 1 C, 1 Cu, 1 O
+    Sticks: 2, and 1 more for the rebuild
+
+    Start with these, and label the balls:
+      copper oxide (CuO): Cu1=O1
+      charcoal (C): C1
+
+    Steps:
+      1. Pull a stick between Cu1 and O1.
+      2. Pull a stick between Cu1 and O1.
+      3. Add a stick between O1 and C1.
+      4. Add a stick between O1 and C1.
+      5. Add a stick between O1 and C1.
+
+    You now have:
+      copper (Cu): Cu1
+      carbon monoxide (CO): C1#O1
+
+    Moves: 5, the same as the old card.
+    No card can take fewer moves.
+    This card is for rebuilding models. It doesn't show how a real reaction goes.
+
+    Lesson 2: Iron and sulfur
+
+    [Fe] + [S] -> iron sulfide
+
+    Balls: 1 Fe, 1 S
+    Sticks: 0, and 2 more for the rebuild
+
+    Start with these, and label the balls:
+      [Fe] (Fe): Fe1
+      [S] (S): S1
+
+    Steps:
+      1. Add a stick between Fe1 and S1.
+      2. Add a stick between Fe1 and S1.
+
+    You now have:
+      iron sulfide (FeS): Fe1=S1
+
+    Moves: 2, the same as the old card.
+    No card can take fewer moves.
+    This card is for rebuilding models. It doesn't show how a real reaction goes.
+
+    Lessons: 2
+    Moves: 7, against 7 on the old cards.
+    Smallest box: 1 C, 1 Cu, 1 Fe, 1 O, 1 S, 3 sticks
+
+    """
+}
+
+test "a booklet lists the lessons that stopped early, at the effort that was given" {
+  file = """
+    molecule 2-propanol: CC(O)C
+    molecule 1-propanol: CCCO
+    molecule diisopropyl ether: CC(C)OC(C)C
+    lesson Moving a group: 1-propanol -> 2-propanol
+    lesson Spot the difference: 2-propanol -> OC(C)C
+    lesson An ether: 2 2-propanol -> diisopropyl ether + water
+
+    """
+  expect rebuild_booklet(file, ["--effort", "0"]) == 0
+  expect Stdout.out == """
+    Lesson 1: Moving a group
+
+    1-propanol -> 2-propanol
+
+    Balls: 3 C, 8 H, 1 O
+    Sticks: 11
+
+    Start with these, and label the balls:
+      1-propanol (C3H8O): C1-C2 C1-H1 C1-H2 C1-H3 C2-C3 C2-H4 C2-H5 C3-O1 C3-H6
+        C3-H7 O1-H8
+
+    Steps:
+      1. Pull a stick between C2 and H5.
+      2. Pull a stick between C3 and O1.
+      3. Add a stick between C2 and O1.
+      4. Add a stick between C3 and H5.
+
+    You now have:
+      2-propanol (C3H8O): C1-C2 C1-H1 C1-H2 C1-H3 C2-O1 C2-C3 C2-H4 O1-H8 C3-H6
+        C3-H7 C3-H5
+
+    Moves: 4, the same as the old card.
+    The search stopped early, so there may be a shorter card.
+    This card is for rebuilding models. It doesn't show how a real reaction goes.
+
+    Lesson 2: Spot the difference
+
+    2-propanol -> OC(C)C
+
+    Balls: 3 C, 8 H, 1 O
+    Sticks: 11
+
+    Start with these, and label the balls:
+      2-propanol (C3H8O): C1-C2 C1-H1 C1-H2 C1-H3 C2-O1 C2-C3 C2-H4 O1-H5 C3-H6
+        C3-H7 C3-H8
+
+    There's no stick to move.
+
+    You now have:
+      OC(C)C (C3H8O): O1-C2 O1-H5 C2-C1 C2-C3 C2-H4 C1-H1 C1-H2 C1-H3 C3-H6
+        C3-H7 C3-H8
+
+    Moves: 0, the same as the old card.
+    No card can take fewer moves.
+    This card is for rebuilding models. It doesn't show how a real reaction goes.
+
+    Lesson 3: An ether
+
+    2 2-propanol -> diisopropyl ether + water
+
+    Balls: 6 C, 16 H, 2 O
+    Sticks: 22
+
+    Start with these, and label the balls:
+      2-propanol (C3H8O): C1-C2 C1-H1 C1-H2 C1-H3 C2-O1 C2-C3 C2-H4 O1-H5 C3-H6
+        C3-H7 C3-H8
+      2-propanol (C3H8O): C4-C5 C4-H9 C4-H10 C4-H11 C5-O2 C5-C6 C5-H12 O2-H13
+        C6-H14 C6-H15 C6-H16
+
+    Steps:
+      1. Pull a stick between O1 and H5.
+      2. Pull a stick between C5 and O2.
+      3. Add a stick between O1 and C5.
+      4. Add a stick between H5 and O2.
+
+    You now have:
+      diisopropyl ether (C6H14O): C1-C2 C1-H1 C1-H2 C1-H3 C2-C3 C2-O1 C2-H4
+        C3-H6 C3-H7 C3-H8 O1-C5 C5-C4 C5-C6 C5-H12 C4-H9 C4-H10 C4-H11 C6-H14
+        C6-H15 C6-H16
+      water (H2O): O2-H5 O2-H13
+
+    Moves: 4, the same as the old card.
+    The search stopped early, so there may be a shorter card.
+    This card is for rebuilding models. It doesn't show how a real reaction goes.
+
+    Lessons: 3
+    Moves: 8, against 8 on the old cards.
+    Stopped early: 1, 3
+    Smallest box: 6 C, 16 H, 2 O, 22 sticks
+
+    """
+}
+
+test "the box needs the sticks that a rebuild adds" {
+  file = """
+    box: 2 H, 2 Cl, 1 Zn, 2 sticks
+    holes: Zn 2
+
+    lesson Zinc in acid: [Zn] + 2 hydrogen chloride -> Cl[Zn]Cl + hydrogen
+
+    """
+  expect rebuild_booklet(file) == 1 and Stdout.out == ""
+  expect Log.lines.any(line => line.contains("line 4: needs 3 sticks and the box has 2"))
+  expect OldModule.match_atoms never called
+}
+
+test "a lesson that doesn't fit lists each shortage" {
+  file = """
+    box: 2 C, 6 H, 4 O, 12 sticks
+    molecule soot: C
+    lesson Burning soot: soot + oxygen -> carbon dioxide
+    lesson Making ammonia: nitrogen + 3 hydrogen -> 2 ammonia
+    lesson Burning ethanol: ethanol + 3 oxygen -> 2 carbon dioxide + 3 water
+
+    """
+  expect rebuild_booklet(file) == 1 and Stdout.out == ""
+  expect Log.lines.any(
+    line => line.contains(
+      "line 5: needs 7 O and the box has 4, and needs 14 sticks and the box has 12"
+    )
+  )
+  expect OldModule.match_atoms never called
+}
+
+test "a lesson with different balls says how my name was read" {
+  file = """
+    molecule soot: C
+    lesson Burning soot: soot + oxygen -> carbon dioxide
+
+    """
+  expect rebuild_booklet(file) == 1 and Stdout.out == ""
+  expect Log.lines.any(line => line.contains("soot was read as CH4"))
+  expect OldModule.match_atoms never called
+}
+
+test "a mistake in the file comes before different balls" {
+  file = """
+    lesson Burning sulfur: [S] + oxygen -> O=S=O
+    lesson Not balanced: methane -> water
+    # My sulfur has only two holes.
+    holes: S 2
+
+    """
+  expect rebuild_booklet(file) == 2 and Stdout.out == ""
+  expect Log.lines.any(line => line.contains("line 1:"))
+  expect OldModule.match_atoms never called
+}
+
+test "a name that reads as SMILES gives no booklet" {
+  file = """
+    molecule rust: O=[Fe]O[Fe]=O
+
+    molecule CO: [C]=O
+    lesson Water: 2 hydrogen + oxygen -> 2 water
+
+    """
+  expect rebuild_booklet(file) == 2 and Stdout.out == ""
+  expect Log.lines.any(line => line.contains("line 3:"))
+  expect OldModule.match_atoms never called
+}
+
+const water_lesson = "lesson Water: water -> water\n"
+
+test "START or TARGET beside --booklet is refused" {
+  Fs.files["kit.txt"] = copy water_lesson.bytes
+  arguments = each("C --booklet kit.txt", "C C --booklet=kit.txt", "--booklet kit.txt C")
+  expect rebuild(arguments.words().map(word => "{word}")) == 2 and Stdout.out == ""
+  expect Log.lines[0].starts_with("rebuild: --booklet goes in place of START and TARGET")
+}
+
+test "without --booklet, there have to be just two sides" {
+  (count, word) = each((0, "few"), (1, "few"), (3, "many"))
+  expect rebuild(List.filled(count, "water")) == 2
+  expect Log.lines == ["rebuild: too {word} arguments for START TARGET: expected 2 (see --help)"]
+}
+
+test "a file that's missing or isn't text gives no booklet" {
+  Fs.files["picture"] = [0xff]
+  name = each("missing.txt", "picture")
+  expect rebuild(["--booklet", name]) == 2 and Stdout.out == ""
+  expect Log.lines[0].contains(name)
+}
+
+test "a wrong answer from the old module ends a booklet before that lesson" {
+  OldModule.match_atoms.answer_next([0, 1, 2])
+  OldModule.match_atoms.answer_next([1, 0, 2])
+  expect rebuild_booklet(water_lesson.repeat(3)) == 3
+  expect Stdout.out.lines().count(line => line.starts_with("Lesson")) == 1
+  expect Log.lines == ["rebuild: line 2: the old module's matching is wrong"]
+}
+
+test "a booklet that can't be written is reported" {
+  Stdout.write_unbuffered.answer_next(:failed(:full))
+  expect rebuild_booklet(water_lesson) == 3
+  expect Log.lines[0].starts_with("rebuild: the booklet is incomplete: ")
 }

@@ -192,6 +192,6 @@ fn comparison(lesson: Lesson) -> Text {
 }
 
 fn certainty(lesson: Lesson) -> Text {
-  if lesson.is_shortest or lesson.card.moves.is_empty() { return "No card can take fewer moves." }
+  if not lesson.stopped_early() { return "No card can take fewer moves." }
   "The search stopped early, so there may be a shorter card."
 }
