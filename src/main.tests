@@ -773,3 +773,35 @@ test "a booklet that can't be written is reported" {
   expect rebuild_booklet(water_lesson) == 3
   expect Log.lines[0].starts_with("rebuild: the booklet is incomplete: ")
 }
+
+test "a booklet has the cards that the command prints alone, and a box that only just fits" {
+  var rng = random.new(each(0..60)), file = "", pages = ""
+  options: List<Text> = ["--effort", "{rng.below(2)}"]
+  for number in 1..=1 + rng.below(3) {
+    (from, to) = plain.random_single_lesson(edit rng)
+    times = 1 + rng.below(3)
+    (start, target) =
+      (plain.written(plain.repeated(from, times)), plain.written(plain.repeated(to, times)))
+    expect rebuild(options + [start, target]) == 0
+    file.add("lesson Any: {start} -> {target}\n")
+    pages.add("Lesson {number}: Any\n\n{Stdout.out.utf8_lossy()}\n")
+    Stdout.out.clear()
+  }
+
+  file.add("holes: H {1 + rng.below(6)}, Na {1 + rng.below(6)}, O {2 + rng.below(5)}, N 3, C 6\n")
+  expect rebuild_booklet(file, options) == 0 and Stdout.out.starts_with("{pages}Lessons: ")
+
+  printed = Stdout.out.utf8_lossy()
+  box = (printed.cut_text("Smallest box: ").1 else panic("no box is given")).trim()
+  expect rebuild_booklet("{file}box: {box}", options) == 0
+  Stdout.out.clear()
+  items = box.split_text(", ").map(item => "{item}")
+  for at, item in items {
+    (digits, some(part)) = item.cut(' ') else panic("an item has two words")
+    count = digits.to_int() else panic("an item begins with its count")
+    var fewer = copy items
+    fewer[at] = "{count - 1} {part}"
+    expect rebuild_booklet("{file}box: {fewer.join(", ")}", options) == 1 and Stdout.out == ""
+    expect Log.lines.last()?.ends_with(": needs {item} and the box has {count - 1}") == true
+  }
+}

@@ -47,6 +47,15 @@ TOO_LARGE = [
     ("10000 hydrogen + 5000 oxygen", "10000 water"),
 ]
 
+# The usual kit can't build these. The last has the most balls that a side may.
+OWN_KIT = [
+    ("O=[Fe]O[Fe]=O + 2 [Al]", "O=[Al]O[Al]=O + 2 [Fe]"),
+    ("O=[Fe]O[Fe]=O + 3 [C]#[O]", "2 [Fe] + 3 carbon dioxide"),
+    ("2 [C]#[O] + hydrogen", "2 C#O"),
+    ("2 [AlH3]", "[AlH2]1[H][AlH2][H]1"),
+    ("25000 [AlH3]", "12500 [AlH2]1[H][AlH2][H]1"),
+]
+
 
 def rebuild(*arguments):
     return subprocess.run([os.environ["PROGRAM"], *arguments], capture_output=True, text=True)
@@ -102,9 +111,15 @@ def check_heading(card, title, balls, sticks_at_start, sticks_at_end):
 def follow(start, target, *options):
     """Returns the number of moves, and whether the card says that none is shorter."""
     card = card_for(*options, start, target)
+    moves, _, _ = follow_card(card, start, target, HOLES)
+    return moves, "No card can take fewer moves." in card
+
+
+def follow_card(card, start, target, holes):
+    """Returns the moves of the new card and the old, and the most of each part that's in use."""
     balls, sticks = read_model(card, "label the balls:", start)
     used = Counter(ball for stick in sticks.elements() for ball in stick)
-    sticks_at_start = sticks.total()
+    most_sticks = in_use = sticks_at_start = sticks.total()
     steps = re.findall(rf"(\d+)\. (Pull|Add) a stick between ({LABEL}) and ({LABEL})\.", card)
     assert [int(step[0]) for step in steps] == list(range(1, len(steps) + 1)), card
     assert "Pull" not in card.partition(". Add ")[2], card
@@ -112,9 +127,11 @@ def follow(start, target, *options):
         change = 1 if verb == "Add" else -1
         sticks[frozenset((a, b))] += change
         assert sticks[frozenset((a, b))] >= 0, card
+        in_use += change
+        most_sticks = max(most_sticks, in_use)
         for ball in a, b:
             used[ball] += change
-            assert ball in balls and used[ball] <= HOLES[element(ball)], card
+            assert ball in balls and used[ball] <= holes[element(ball)], card
 
     assert (balls, +sticks) == read_model(card, "You now have:", target), card
     check_heading(card, f"{start} -> {target}", balls, sticks_at_start, sticks.total())
@@ -125,7 +142,31 @@ def follow(start, target, *options):
     assert int(moves) == len(steps), card
     assert saved is None or 0 < int(saved) == int(old) - int(moves), card
     assert card.endswith("It doesn't show how a real reaction goes.\n"), card
-    return len(steps), "No card can take fewer moves." in card
+    return len(steps), int(old or moves), Counter(map(element, balls), sticks=most_sticks)
+
+
+def follow_booklet(lessons, holes, *options):
+    """The summary has to agree with what following each card took."""
+    with open("kit.txt", "w") as file:
+        print("holes:", ", ".join(f"{symbol} {n}" for symbol, n in holes.items()), file=file)
+        for start, target in lessons:
+            print(f"lesson Any: {start} -> {target}", file=file)
+
+    pages, summary = card_for(*options, "--booklet", "kit.txt").split("Lessons: ")
+    cards = re.split(r"Lesson \d+: Any\n\n", pages)[1:]
+    moves, old_moves, box = 0, 0, Counter()
+    for card, (start, target) in zip(cards, lessons, strict=True):
+        new, old, used = follow_card(card[:-1], start, target, HOLES | holes)
+        moves, old_moves, box = moves + new, old_moves + old, box | used
+
+    stopped = [str(n) for n, card in enumerate(cards, 1) if "stopped early" in card]
+    parts = sorted(box, key=lambda part: (part != "C", part != "H", part))
+    assert summary.splitlines() == [
+        str(len(lessons)),
+        f"Moves: {moves}, against {old_moves} on the old cards.",
+        "Stopped early: " + ", ".join(stopped),
+        "Smallest box: " + ", ".join(f"{box[part]} {part}" for part in parts),
+    ], summary
 
 
 for start, target in CLASSROOM:
@@ -142,6 +183,9 @@ assert follow("40 salicylic acid + 40 CC(=O)OC(C)=O", "40 aspirin + 40 acetic ac
 # These have the most balls that a side may, and the second has the greatest effort too.
 assert follow("20000 hydrogen + 20000 water", "20000 water + 20000 hydrogen") == (0, True)
 assert follow("99999 [C] + [C]", "50000 [C][C]", "--effort", "1000000000") == (50000, False)
+
+follow_booklet(CLASSROOM + TOO_LARGE[:1], {"H": 2, "N": 3, "O": 3})
+follow_booklet(OWN_KIT, {"Al": 4, "Fe": 3, "H": 2, "O": 3})
 
 # The program lists its names when it's given one that it doesn't know.
 known = rebuild("unobtainium", "water").stderr.split("or one of: ")[1].strip().split(", ")

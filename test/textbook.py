@@ -54,6 +54,14 @@ _STEARATE = "O-C(=O)" + "-CH2" * 16 + "-CH3"
 
 SMILES = {
     "[C]": "C",
+    "[Al]": "Al",
+    "[Fe]": "Fe",
+    "C#O": "CH#O",
+    "[C]#[O]": "C#O",
+    "[AlH3]": "AlH3",
+    "[AlH2]1[H][AlH2][H]1": "AlH2*-H-AlH2-H*",
+    "O=[Al]O[Al]=O": "O=Al-O-Al=O",
+    "O=[Fe]O[Fe]=O": "O=Fe-O-Fe=O",
     "[C][C]": "C-C",
     "[Na]": "Na",
     "[Na]O": "Na-OH",
