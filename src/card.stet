@@ -21,6 +21,11 @@ spec fn holes_taken(move: Move, ball: Int) -> Int {
   }
 }
 
+// How many sticks are in use altogether once `moves` are made.
+pub spec fn in_use_after(start: [Stick], moves: [Move]) -> Int {
+  start.size + moves.sum(move => if move is :add(_) { 1 } else { -1 })
+}
+
 pub type Card {
   pub readonly start: Model,
   pub readonly target: Model,
@@ -44,6 +49,12 @@ pub type Card {
     every ball in 0..@start.balls.size {
       holes_after(@start.sticks, @moves[..done], ball) <= @start.holes.in_ball(@start.balls[ball])
     }
+  }
+
+  // No step has more sticks in use than the start or the target has.
+  claim in_use_after(@start.sticks, @moves) == @target.sticks.size
+  claim every done in 0..=@moves.size {
+    in_use_after(@start.sticks, @moves[..done]) <= max(@start.sticks.size, @target.sticks.size)
   }
 
   // No move is undone by another, so a card is as short as its matching allows.
@@ -78,6 +89,11 @@ fn moves_between(have: [Stick], want: [Stick]) -> List<Move> {
     }
   }
 
+  claim in_use_after(have, result) == want.size
+  claim every done in 0..=result.size {
+    in_use_after(have, result[..done]) <= max(have.size, want.size)
+  }
+
   pulls = surplus(have, want)
   adds = surplus(want, have)
   prove is_permutation(have + adds, want + pulls)
@@ -105,6 +121,11 @@ fn moves_between(have: [Stick], want: [Stick]) -> List<Move> {
         holes_after(have, moves[..done], ball)
           <= max(holes_used(have, ball), holes_used(want, ball))
       }
+    }
+
+    invariant in_use_after(have, moves) == have.size - pulls.size + at
+    invariant every done in 0..=moves.size {
+      in_use_after(have, moves[..done]) <= max(have.size, want.size)
     }
 
     moves.push(:add(added))

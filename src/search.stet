@@ -9,7 +9,7 @@
 import graph
 import ./ends { Anchors, Gain }
 import ./frame { Frame }
-import ./kit { Element, Holes, Model }
+import ./kit { Element, HoleCount, Holes, Model }
 import ./matching { Matching }
 import ./symmetry
 
@@ -198,15 +198,15 @@ fn Search.propose(self) -> List<Pair>? {
   pairs
 }
 
-fn max_gain(holes: Size) -> Int { 2 * holes }
+fn max_gain(holes: HoleCount) -> Int { 2 * holes }
 
-fn cost(holes: Size, gain: Size) -> u32 { u32(max_gain(holes) - gain) }
+fn cost(holes: HoleCount, gain: Size) -> u32 { u32(max_gain(holes) - gain) }
 
-fn ruled_out_cost(holes: Size, hubs: Size) -> u32 { u32(max_gain(holes) * hubs + 1) }
+fn ruled_out_cost(holes: HoleCount, hubs: Size) -> u32 { u32(max_gain(holes) * hubs + 1) }
 
 // One pair that's ruled out costs more than a whole assignment without any. So if the cheapest
 // assignment has such a pair, they all do, and `propose` is right to give up.
-pub proof fn allowed_assignments_are_cheaper(holes: Size, gains: List<Size>) {
+pub proof fn allowed_assignments_are_cheaper(holes: HoleCount, gains: List<Size>) {
   require every gain in gains { gain <= max_gain(holes) }
   claim gains.sum(gain => cost(holes, gain)) < ruled_out_cost(holes, gains.size)
 }

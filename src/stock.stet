@@ -1,4 +1,5 @@
 // Counts balls and sticks: those that a box has, and those that a lesson needs.
+import ./card { Card, in_use_after }
 import ./kit { Element, Model, element_count }
 
 pub type Stock { balls: [Size; element_count], pub sticks: Size }
@@ -9,11 +10,45 @@ pub fn Stock.balls_of(self, element: Element) -> Size { @balls[Int(element)] }
 
 pub fn Stock.set_balls(edit self, element: Element, count: Size) { @balls[Int(element)] = count }
 
+pub spec fn Stock.covers(self, need: Stock) -> Bool {
+  need.sticks <= @sticks and every element: Element { need.balls_of(element) <= @balls_of(element) }
+}
+
+// Whether it has the start's balls, and the sticks of either model.
+pub spec fn Stock.fits(self, start: Model, target: Model) -> Bool {
+  start.sticks.size <= @sticks
+    and target.sticks.size <= @sticks
+    and every element: Element { start.balls.count_of(element) <= @balls_of(element) }
+}
+
+// Whether a pupil who has only these parts gets to the end of the card.
+pub spec fn Stock.lasts(self, card: Card) -> Bool {
+  (every element: Element { card.start.balls.count_of(element) <= @balls_of(element) })
+    and every done in 0..=card.moves.size {
+      in_use_after(card.start.sticks, card.moves[..done]) <= @sticks
+    }
+}
+
+// So a box can be judged before there's a card.
+pub proof fn a_box_lasts_just_if_it_fits(box: Stock, card: Card) {
+  claim box.lasts(card) == box.fits(card.start, card.target)
+
+  prove in_use_after(card.start.sticks, card.moves[..0]) == card.start.sticks.size
+  prove in_use_after(card.start.sticks, card.moves[..card.moves.size]) == card.target.sticks.size
+}
+
 // The two models must have the same balls. Every pull comes before any add, so the most sticks are
 // in use at the start or at the end, whatever the card is.
 pub fn needed(start: Model, target: Model) -> Stock {
+  claim every element: Element { result.balls_of(element) == start.balls.count_of(element) }
+  claim every box: Stock { box.covers(result) == box.fits(start, target) }
+
   var need = Stock()
-  for element in Element.all {
+  for at, element in Element.all {
+    invariant every done: Element {
+      if Int(done) < at { need.balls_of(done) == start.balls.count_of(done) }
+    }
+
     need.set_balls(element, start.balls.count(ball => ball == element))
   }
 
@@ -22,12 +57,19 @@ pub fn needed(start: Model, target: Model) -> Stock {
 }
 
 pub fn smallest_box(needs: [Stock]) -> Stock {
+  // A box covers every need just if it has all of this one's parts.
+  claim every other: Stock {
+    other.covers(result) == every need in needs { other.covers(need) }
+  }
+
   var box = Stock()
   for need in needs { box = larger_of_each(box, need) }
   box
 }
 
 fn larger_of_each(a: Stock, b: Stock) -> Stock {
+  claim every box: Stock { box.covers(result) == (box.covers(a) and box.covers(b)) }
+
   var larger = Stock()
   for element in Element.all {
     larger.set_balls(element, max(a.balls_of(element), b.balls_of(element)))
@@ -39,6 +81,8 @@ fn larger_of_each(a: Stock, b: Stock) -> Stock {
 
 // Returns a phrase for each part that the box has too few of.
 pub fn shortages(need: Stock, box: Stock) -> List<Text> {
+  claim result.is_empty() == box.covers(need)
+
   var found = List<Text>()
   for element in Element.all {
     if need.balls_of(element) > box.balls_of(element) {
