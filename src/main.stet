@@ -10,9 +10,10 @@ import ./booklet { Booklet }
 import ./layout
 import ./lesson { Lesson }
 import ./old_module { DifferentParts, WrongMatching, WrongPartsCheck }
-import ./refusals { describe, explain_smiles }
+import ./refusals { describe, explain_smiles, is_allowed }
 import ./sheet { Sheet }
 import ./side { Side }
+import ./stock { Stock }
 import ./summary { Outcome }
 
 const work_per_effort = 1_000_000
@@ -114,6 +115,12 @@ fn print_card(start_text: Str, target_text: Str, effort: Effort) {
 }
 
 fn read_booklet(file: Path) -> Booklet {
+  claim if succeeds {
+    every entry in result.entries {
+      is_allowed(entry.start(result.holes).model, entry.target(result.holes).model, result.box)
+    }
+  }
+
   text = io.read_text(file) catch e { fail Failure { trouble: :bad_input, messages: ["{e}"] } }
   book = booklet.parse(text) catch e { fail Failure { trouble: :bad_input, messages: e.messages } }
   messages = refusals.of_booklet(book)
@@ -123,12 +130,52 @@ fn read_booklet(file: Path) -> Booklet {
 
 // Each card is printed as it's made, since many large ones wouldn't all fit in memory.
 fn print_booklet(book: Booklet, effort: Effort) {
+  proved require every entry in book.entries {
+    is_allowed(entry.start(book.holes).model, entry.target(book.holes).model, book.box)
+  }
+
+  // Every card can be followed to its end with only my box, and my balls' holes.
+  claim before Sheet.of(_, _, lesson) {
+    lesson.card.start.holes == book.holes
+      and if book.box is some(box) { box.lasts(lesson.card) } else { true }
+  }
+
+  claim before Lesson.plan(_, _, max_work) { max_work == effort * work_per_effort }
+  claim before Sheet.of(_, _, planned) { last Lesson.plan returned lesson and lesson == planned }
+  claim before layout.booklet_page(_, _, shown) { last Sheet.of returned made and made == shown }
+
+  // A box fits every lesson just if it has all the parts of the smallest box.
+  claim before Stock.listing(smallest) {
+    every box: Stock {
+      box.covers(smallest) == every entry in book.entries {
+        box.fits(entry.start(book.holes).model, entry.target(book.holes).model)
+      }
+    }
+  }
+
+  // No lesson is found to have different balls once the printing has begun.
+  claim if fails Failure { trouble, .. } { trouble == :no_card }
+
   var outcomes = List<Outcome>()
   for at, entry in book.entries {
+    invariant outcomes.size == at
+    invariant every done, earlier in book.entries[..at] {
+      every box: Stock {
+        box.covers(outcomes[done].need)
+          == box.fits(earlier.start(book.holes).model, earlier.target(book.holes).model)
+      }
+    }
+
     start = entry.start(book.holes)
     target = entry.target(book.holes)
     lesson = plan(start, target, effort) catch e {
       fail Failure { ..e, messages: e.messages.map(each => booklet.about_line(entry.line, each)) }
+    }
+
+    prove every box: Stock {
+      box.lasts(lesson.card) == box.fits(start.model, target.model)
+    } by {
+      stock.a_box_lasts_just_if_it_fits(box, lesson.card)
     }
 
     print_page(layout.booklet_page(at + 1, entry.title, Sheet.of(start, target, lesson)))
@@ -149,6 +196,32 @@ fn bad_usage(message: Str) -> Failure {
 }
 
 fn run(options: Options) {
+  // Two sides and no booklet get their card, and only fail as that does.
+  spec wants_card =
+    options.booklet is none and options.start is not none and options.target is not none
+  claim wants_card == print_card called
+  claim before print_card(start, target, effort) {
+    options.start is some(from)
+      and from == start
+      and options.target is some(to)
+      and to == target
+      and effort == options.effort
+  }
+
+  claim if wants_card {
+    succeeds == print_card returned _ and io.write_stdout.calls.size <= 1
+  }
+
+  claim every print_card(_, _, _) failed failure { fails Failure(same) and same == failure }
+  claim never uses Stdout except [io.write_stdout]
+
+  // Nothing of a booklet is searched or printed until the whole file has been read and checked.
+  claim before Lesson.plan(_, _, _) { wants_card or read_booklet returned _ }
+  claim before io.write_stdout(_) { wants_card or read_booklet returned _ }
+  claim before print_booklet(book, effort) {
+    effort == options.effort and last read_booklet returned checked and checked == book
+  }
+
   match (options.booklet, options.start, options.target) {
     (some(file), none, none) => print_booklet(read_booklet(file.path()), options.effort)
     (some(_), _, _) => fail bad_usage("--booklet goes in place of START and TARGET")

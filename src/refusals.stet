@@ -1,5 +1,6 @@
 // Says why a lesson that was read can't have a card.
 import ./booklet { Booklet }
+import ./kit { Model }
 import ./old_module { DifferentParts }
 import ./parts { Mismatch }
 import ./side { Side }
@@ -38,8 +39,16 @@ pub fn explain_smiles(start: Side, target: Side) -> Text {
   ". {readings.keys().join(", and ")}. An atom in brackets gets no unwritten hydrogens, as in [C]=O."
 }
 
+pub spec fn is_allowed(start: Model, target: Model, box: Stock?) -> Bool {
+  parts.are_same(start, target) and if box is some(mine) { mine.fits(start, target) } else { true }
+}
+
 // Returns a message for each lesson whose sides have different balls, or that doesn't fit the box.
 pub fn of_booklet(book: Booklet) -> List<Text> {
+  claim result.is_empty() == every entry in book.entries {
+    is_allowed(entry.start(book.holes).model, entry.target(book.holes).model, book.box)
+  }
+
   var messages = List<Text>()
   for entry in book.entries {
     if of_lesson(entry.start(book.holes), entry.target(book.holes), book.box) is some(message) {
@@ -51,6 +60,8 @@ pub fn of_booklet(book: Booklet) -> List<Text> {
 }
 
 fn of_lesson(start: Side, target: Side, box: Stock?) -> Text? {
+  claim (result is none) == is_allowed(start.model, target.model, box)
+
   mismatches = parts.differences(start.model, target.model)
   if not mismatches.is_empty() {
     return describe(DifferentParts { mismatches }) + explain_smiles(start, target)

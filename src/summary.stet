@@ -6,6 +6,14 @@ import ./stock { Stock }
 pub data Outcome { moves: Size, old_moves: Size, stopped_early: Bool, need: Stock }
 
 pub fn Outcome.of(lesson: Lesson) -> Outcome {
+  claim every box: Stock { box.covers(result.need) == box.lasts(lesson.card) }
+
+  prove every box: Stock {
+    box.lasts(lesson.card) == box.fits(lesson.card.start, lesson.card.target)
+  } by {
+    stock.a_box_lasts_just_if_it_fits(box, lesson.card)
+  }
+
   Outcome {
     moves: lesson.card.moves.size,
     old_moves: lesson.old_card.moves.size,
