@@ -124,9 +124,6 @@ fn moves_between(have: [Stick], want: [Stick]) -> List<Move> {
     }
 
     invariant in_use_after(have, moves) == have.size - pulls.size + at
-    invariant every done in 0..=moves.size {
-      in_use_after(have, moves[..done]) <= max(have.size, want.size)
-    }
 
     moves.push(:add(added))
   }

@@ -33,7 +33,10 @@ pub spec fn Stock.lasts(self, card: Card) -> Bool {
 pub proof fn a_box_lasts_just_if_it_fits(box: Stock, card: Card) {
   claim box.lasts(card) == box.fits(card.start, card.target)
 
+  // The start's sticks are all in use before the first move.
   prove in_use_after(card.start.sticks, card.moves[..0]) == card.start.sticks.size
+
+  // So are the target's after the last.
   prove in_use_after(card.start.sticks, card.moves[..card.moves.size]) == card.target.sticks.size
 }
 
@@ -45,6 +48,7 @@ pub fn needed(start: Model, target: Model) -> Stock {
 
   var need = Stock()
   for at, element in Element.all {
+    // The elements before this one have been counted.
     invariant every done: Element {
       if Int(done) < at { need.balls_of(done) == start.balls.count_of(done) }
     }
