@@ -48,7 +48,7 @@
   two ring carbons that carry groups are joined by one stick.
 - Names ignore case and extra spaces. SMILES is case-sensitive.
 - A molecule that can't be read is called an unknown name if it has a word that can't be atoms, and
-  the names are then listed. Otherwise the message says what's wrong with it as SMILES.
+  the built-in names are then listed. Otherwise the message says what's wrong with it as SMILES.
 - `CO`, `NO` and `C` are good SMILES, for methanol, hydroxylamine and methane. The message about
   different balls gives each SMILES text's formula once, in the order written, the start's first. So
   `CO` and `OC` both get one. If both sides have only built-in names, it gives just the counts.
@@ -75,8 +75,8 @@ In a booklet:
   any count from 0 up, and a metal that `holes` doesn't list. With no `box`, every lesson fits.
 - Messages are in the order of the lines, and a line gets one, for its first mistake. Of two lines
   that clash, the later has the mistake.
-- A line isn't blamed for another's mistake, as for using a name whose SMILES is wrong, or an element
-  whose holes are mistyped. A built-in molecule that needs more holes is a mistake where it's used.
+- A line isn't blamed for using a name whose SMILES is wrong, or an element whose item in `holes` is.
+- A built-in molecule that needs more holes is a mistake on each line that uses it.
 - A lesson whose sides have different balls isn't also compared with the box.
 - Shortages are in the order of the elements, with the sticks last.
 - A lesson's heading and the summary's lines aren't wrapped.

@@ -2,7 +2,8 @@
 
 Prints a lesson card that shows which sticks to pull and add to rebuild one set of molecule models
 into another. It compares the card's moves with those of the old Python module,
-legacy/kit_cards.py, which it also calls to check that both sides have the same balls.
+legacy/kit_cards.py, which it also calls to check that both sides have the same balls. It can print a
+whole booklet of cards too, for a kit of your own.
 
 Build it with `stet build`, which needs Python 3.11 or later and a C compiler. Keep the folder
 tmp/main.foreign beside the program.
@@ -58,6 +59,36 @@ The exit code is 1 if the sides have different balls, 2 for a mistake in the arg
 that's too large, and 3 if the old module's parts check or matching is wrong, or the card can't be
 written.
 
+## A booklet for your own kit
+`tmp/main --booklet kit.txt` prints a card for each lesson in a file. `--effort` applies to each.
+
+    # Lines come in any order.
+    holes: O 3, Fe 2
+    box: 6 C, 12 H, 1 Fe, 6 O, 1 S, 24 sticks
+    molecule lactic acid: CC(O)C(=O)O
+    lesson Sour milk: glucose -> 2 lactic acid
+    lesson Iron and sulfur: [Fe] + [S] -> [Fe]=S
+
+- `holes`, once at most, gives an element 1 to 6 holes in place of the table's. Al, Cu, Fe, Si and Zn
+  can be built, in brackets, only if it lists them.
+- `box`, once at most, counts your balls and sticks. What's unlisted counts as 0, and each lesson has
+  the whole box.
+- `molecule` names some SMILES, and may replace a built-in name. A name may begin with a digit, as in
+  `3 2-propanol`. It can't be given twice, have `+` or `>`, or read as SMILES or as a count and a
+  molecule, like `CO` or `2 butane`.
+- `lesson`, at least once, gives a title and two sides. A name or a title runs to the first colon.
+
+The booklet ends with a summary, which also lists any lessons whose search stopped early:
+
+    Lessons: 2
+    Moves: 16, against 20 on the old cards.
+    Smallest box: 6 C, 12 H, 1 Fe, 6 O, 1 S, 24 sticks
+
+The whole file is checked before anything is searched or printed. If it can't be read or has mistakes,
+each such line is reported, and the exit code is 2. Otherwise each lesson whose sides have different
+balls or that doesn't fit the box is reported, and the exit code is 1. After exit code 3, the cards
+before the failure may have been printed.
+
 ## The search
 It's a branch and bound that skips interchangeable atoms. Most classroom rebuilds, such as burning
 sucrose or splitting a fat with water, finish in a fraction of a second with the fewest moves. A
@@ -67,6 +98,8 @@ far, and says that there may be a shorter one. `--effort` is 100 by default. Mor
     tmp/main --effort 500 "glucose" "2 ethanol + 2 carbon dioxide"
 
 To save memory, no effort searches more than 10000 balls of one element that has two or more holes.
+In a booklet, that goes by the table's holes for each element whose usual ball is enough for the
+lesson.
 
 If the counts on both sides have a common divisor, the *single lesson* is searched too, at the same
 effort. It has each count divided by the greatest such divisor, k. If k copies of its card take
@@ -84,7 +117,8 @@ hold whatever Python returns, but don't say that a run never panics.
 
 The moves of every card, whether it's new, old or made of copies:
 - Making them gives exactly the target's bonds, and none pulls a stick that isn't there.
-- After every move, each ball has no more sticks than the program's table gives it holes.
+- After every move, each ball has no more sticks than it has holes, by the program's table or the
+  booklet's `holes`.
 - The new card has no more moves than the old one. That one is made from Python's own matching, and
   has no move that another undoes. The Python glue is sent every ball and stick of the two sides.
 
@@ -113,6 +147,15 @@ The parts:
 - If both sides can be read and aren't too large, and Python's answers are right, sides with
   different balls get that message, and others get a card unless it can't be written.
 
+A booklet, from the holes, the box and the lessons as they were read:
+- Nothing is searched or printed until the file has been checked. That check refuses the booklet just
+  if some lesson has different balls or doesn't fit the box.
+- What's proved above of a card's moves, of repeated lessons and of a card's text holds for each card.
+  That the pages are printed in order, each under its own heading, is only tested.
+- At no step does a card need more balls or sticks than the box has, or more holes than your balls.
+- A box is enough for every card just if it has all the parts of the smallest box. So that one fits,
+  and with a ball or a stick fewer it doesn't. Writing it out is only tested.
+
 ## What's checked on every run
 - Python's parts check gives the right answer, and its matching pairs each ball with one atom of its
   own element and leaves none out. If not, the exit code is 3.
@@ -135,6 +178,10 @@ It's proved that no card can be made without these checks, but not that they alw
 - Reading the two sides. Random molecules are read back from their SMILES. Each name's bonds are
   compared with a structure that's written by hand in test/textbook.py, so a new name needs one.
 - That the program's table of holes is the one above.
+- Reading a booklet's file, that every line with a mistake and every refused lesson gets its message,
+  and the summary's other lines.
+- That a booklet's card is the one that the command prints alone, whatever the holes are.
+- A booklet lays out one lesson at a time. By hand, 40 lessons of 99999 balls took 64 MB.
 - The card's title, its lines for balls and sticks, the formulas, the wording of its last line, and
   breaking long lines. So is that a molecule which is shown as one ball has no others. A script
   follows the built program's cards step by step.
