@@ -63,8 +63,8 @@
 
 In a booklet:
 - Wherever the command could print a lesson alone, the card is that one, whatever my holes are.
-- Holes never change a molecule's hydrogens, or whether a text is SMILES. So `C#O` and `[Fe]` can't be
-  names, even if my balls can't build them.
+- Holes never change a molecule's hydrogens, or whether a text is SMILES. So `C#O` and `[Fe]` can't
+  be names, even if my balls can't build them.
 - SMILES wins over a name in another case. With molecules named `co` and `2 no`, `CO` is still
   methanol and `2 NO` is two hydroxylamines.
 - A count takes all the digits at the start, so `32-propanol` isn't three of `2-propanol`.

@@ -84,10 +84,10 @@ The booklet ends with a summary, which also lists any lessons whose search stopp
     Moves: 16, against 20 on the old cards.
     Smallest box: 6 C, 12 H, 1 Fe, 6 O, 1 S, 24 sticks
 
-The whole file is checked before anything is searched or printed. If it can't be read or has mistakes,
-each such line is reported, and the exit code is 2. Otherwise each lesson whose sides have different
-balls or that doesn't fit the box is reported, and the exit code is 1. After exit code 3, the cards
-before the failure may have been printed.
+The whole file is checked before anything is searched or printed. If it can't be read or has
+mistakes, each such line is reported, and the exit code is 2. Otherwise each lesson whose sides have
+different balls or that doesn't fit the box is reported, and the exit code is 1. After exit code 3,
+the cards before the failure may have been printed.
 
 ## The search
 It's a branch and bound that skips interchangeable atoms. Most classroom rebuilds, such as burning
@@ -150,8 +150,8 @@ The parts:
 A booklet, from the holes, the box and the lessons as they were read:
 - Nothing is searched or printed until the file has been checked. That check refuses the booklet just
   if some lesson has different balls or doesn't fit the box.
-- What's proved above of a card's moves, of repeated lessons and of a card's text holds for each card.
-  That the pages are printed in order, each under its own heading, is only tested.
+- What's proved above of a card's moves, of repeated lessons and of a card's text holds for each
+  page. That every page is printed, once and in order, is only tested.
 - At no step does a card need more balls or sticks than the box has, or more holes than your balls.
 - A box is enough for every card just if it has all the parts of the smallest box. So that one fits,
   and with a ball or a stick fewer it doesn't. Writing it out is only tested.

@@ -29,6 +29,9 @@ pub fn text(sheet: Sheet) -> Text {
 }
 
 pub fn booklet_page(number: Int, title: Str, sheet: Sheet) -> Text {
+  claim result
+    == "Lesson ".bytes + signed_decimal(number) + ": " + title + "\n\n" + text(sheet) + "\n"
+
   "Lesson {number}: {title}\n\n{text(sheet)}\n"
 }
 

@@ -144,6 +144,15 @@ fn print_booklet(book: Booklet, effort: Effort) {
   claim before Sheet.of(_, _, planned) { last Lesson.plan returned lesson and lesson == planned }
   claim before layout.booklet_page(_, _, shown) { last Sheet.of returned made and made == shown }
 
+  // A page has the title and the two sides of the lesson with its number.
+  claim before layout.booklet_page(number, title, shown) {
+    book.entries.get(number - 1) is some(entry)
+      and title == entry.title
+      and any Sheet.of(from, to, _) returned made {
+        made == shown and from == entry.start(book.holes) and to == entry.target(book.holes)
+      }
+  }
+
   // A box fits every lesson just if it has all the parts of the smallest box.
   claim before Stock.listing(smallest) {
     every box: Stock {
