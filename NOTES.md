@@ -1,13 +1,15 @@
 # Notes
 
 ## Open questions about the spec
-- **May a booklet break off partway?** Holding every card of many large lessons would break rule 9,
-  so each is printed as it's made. All that's wrong with the file is found before that. But if the
-  old module then gives a wrong answer, or a write fails, the earlier cards are already out. The
-  summary is left off, and the exit code is 3.
-- **Whose holes count in rule 10?** With `holes: H 2`, going by my holes would change a card that the
-  command could print alone. So an element counts with the table's holes, unless the table lacks it
-  or the lesson puts more sticks than that in one of its balls.
+- **What if a molecule needs a stick that only a later one frees?** `2 [H] + oxygen` to
+  `hydrogen + 2 [O]` starts with 2 sticks and ends with 1, but joining the hydrogens first takes 3.
+  In a booklet that could break rules 11 and 12, which outrank the order of the steps. So where the
+  smallest box would run out, a molecule also takes the next pulls of later molecules, as few as will
+  do. The other way is to keep the order and ask for a larger box, which refuses booklets that fit.
+- **Should a card's "Sticks:" line count such a stick?** It gives the sticks at the start and the end,
+  since the other lines were to stay as they are. A single card has no box, so it keeps the order, and
+  may need more sticks partway than that line says. So may a booklet's card, within the smallest box.
+  This only happens if some ball gains sticks and a ball of a later molecule loses some.
 
 ## Rules that must always hold
 1. If I follow a card, I end with exactly the target's bonds, and I'm never told to pull a stick
@@ -23,11 +25,16 @@
    copies too.
 9. No count that I can type makes the program run out of memory.
 10. The search doesn't begin, at any effort, if a side has more than 10000 balls of one element that
-    has two or more holes.
+    has two or more holes. That goes by the table's holes, unless the table lacks the element or the
+    lesson puts more sticks than that in one of its balls.
 11. Every card in a booklet can be followed to its end with only my box's balls and sticks, and my
     balls' holes.
 12. The smallest box fits every lesson, and with one ball or stick fewer it doesn't.
 13. Every rule for cards holds in a booklet too.
+14. A booklet only breaks off after a failed write or a wrong answer from the old module. It then has
+    no summary, and the exit code is 3.
+15. Putting a card's steps in order never changes which moves it has.
+16. Once a molecule's steps are done, it has exactly its bonds, and no later step touches its balls.
 
 ## Other rules that a user would notice
 - A molecule is a common name or plain SMILES.
@@ -38,7 +45,11 @@
 - A benzene ring is built with its double bonds where they're written. So "salicylic acid" to
   `OC1=C(C(=O)O)C=CC=C1` takes 4 moves, and "No card can take fewer moves" is about the rings as
   they're written.
-- Every pull comes before any add.
+- The steps go molecule by molecule, in the order of "You now have". A molecule's steps are those that
+  touch any of its balls and that no earlier molecule has taken. Its pulls come first and then its
+  adds, each in the order that the start's balls are written in.
+- Each molecule that has steps gets its own heading, which isn't wrapped. The numbers run on through
+  the card.
 - A model may have empty holes. A molecule that needs more holes than its balls have is refused, so
   carbon monoxide is built with a double bond.
 - A card is about which balls are joined. It doesn't tell mirror images, or cis and trans, apart.
@@ -62,7 +73,10 @@
   read first.
 
 In a booklet:
-- Wherever the command could print a lesson alone, the card is that one, whatever my holes are.
+- Wherever the command could print a lesson alone, the card is that one, whatever my holes are, unless
+  that one would take more sticks than the smallest box has.
+- Pulls that a molecule takes early, to free sticks, come after its own pulls and before its adds. That
+  goes by the smallest box, even if my own is larger.
 - Holes never change a molecule's hydrogens, or whether a text is SMILES. So `C#O` and `[Fe]` can't
   be names, even if my balls can't build them.
 - SMILES wins over a name in another case. With molecules named `co` and `2 no`, `CO` is still
