@@ -4,6 +4,12 @@ import ./matching { Matching }
 
 pub type Move = pull(Stick) | add(Stick)
 
+pub fn Move.stick(self) -> Stick {
+  match self {
+    :pull(stick) | :add(stick) => stick
+  }
+}
+
 // How many sticks of the same two balls as `stick` are in place once `moves` are made.
 pub spec fn sticks_after(start: [Stick], moves: [Move], stick: Stick) -> Int {
   start.count_of(stick) + moves.count_of(:add(stick)) - moves.count_of(:pull(stick))

@@ -36,6 +36,7 @@ pub type Side {
   pub readonly terms: List<Term>,
   pub readonly title: Text,
   pub readonly molecules: List<Molecule>,
+  pub readonly molecule_of: List<Size>,  // for each ball, a position in `molecules`
   pub readonly model: Model,
 }
   claim @model.balls.size == ball_count(@terms) and @model.balls.size <= max_balls
@@ -120,6 +121,7 @@ pub fn Side.of(terms: [Term], holes: Holes) -> Side {
   claim result.terms == terms and result.model.holes == holes
 
   var balls = List<Element>(), sticks = List<Stick>(), molecules = List<Molecule>()
+  var molecule_of = List<Size>()
   for at, term in terms {
     invariant balls.size == ball_count(terms[..at])
     invariant every element: Element {
@@ -142,6 +144,7 @@ pub fn Side.of(terms: [Term], holes: Holes) -> Side {
       own = term.model.sticks.map(stick => Stick.between(first + stick.low, first + stick.high))
       balls.extend(term.model.balls)
       sticks.extend(own)
+      molecule_of.grow_to(balls.size, molecules.size)
       molecules.push(Molecule { name: term.name, first, end: balls.size, bonds: kit.bonds_of(own) })
     }
   }
@@ -150,7 +153,7 @@ pub fn Side.of(terms: [Term], holes: Holes) -> Side {
     .map(term => if term.count == 1 { term.name } else { "{term.count} {term.name}" })
     .join(" + ")
   model = Model.of(balls, sticks, holes) catch _ { panic("each molecule fits its own holes") }
-  Side { terms, title, molecules, model }
+  Side { terms, title, molecules, molecule_of, model }
 }
 
 const digits = ascii_set("0123456789")
