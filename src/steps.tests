@@ -5,10 +5,10 @@ import ./plain
 import ./side
 
 // Each ball stands for the atom in its own position.
-fn steps_for(start: Str, target: Str) -> List<Step> {
+fn steps_for(start: Str, target: Str, max_sticks: Size? = none) -> List<Step> {
   (from, to) = (side.parse(start), side.parse(target))
   matching = Matching.of(List.filled_by(from.model.balls.size, ball => Size(ball)))
-  in_order(Card(from.model, to.model, matching else panic("not a matching")), to)
+  in_order(Card(from.model, to.model, matching else panic("not a matching")), to, max_sticks)
 }
 
 fn pull(molecule: Size, a: Size, b: Size) -> Step {
@@ -24,9 +24,16 @@ test "a pull between two molecules goes to the first, and one that needs no step
     == [pull(0, 1, 2), add(0, 0, 1), pull(2, 3, 4), add(3, 4, 5)]
 }
 
+test "a molecule takes a later one's pull only if there's no stick for its add" {
+  (start, target) = ("2 [H] + oxygen", "hydrogen + 2 [O]")
+  expect steps_for(start, target, each(none, 3)) == [add(0, 0, 1), pull(1, 2, 3), pull(1, 2, 3)]
+  expect steps_for(start, target, 2) == [pull(0, 2, 3), add(0, 0, 1), pull(1, 2, 3)]
+}
+
 const pieces: List<Text> = ["[C]", "[O]", "[H]", "[C]#[C]", "[C]1[C]O1", "[C]=O", "oxygen", "water"]
 
-// The start is any model of the target's balls, and the matching is any that fits.
+// The start is any model of the target's balls, and the matching is any that fits. Half of the
+// starts have just the target's number of sticks, since those run out most often.
 fn random_rebuild(edit rng: random.Rng) -> (Card, Side) {
   var terms = plain.Terms()
   for _ in 0..1 + rng.below(6) {
@@ -34,7 +41,11 @@ fn random_rebuild(edit rng: random.Rng) -> (Card, Side) {
   }
 
   target = side.parse(plain.written(terms))
-  start = plain.random_model(target.model.balls, edit rng)
+  start = if rng.below(2) == 0 {
+    plain.random_model(target.model.balls, edit rng)
+  } else {
+    plain.shuffled(target.model, edit rng)
+  }
 
   var free = List.filled_by(start.balls.size, atom => Size(atom)), atom_of = List<Size>()
   rng.shuffle(edit free)
@@ -64,5 +75,47 @@ fn plain_order(card: Card, target: Side) -> List<Step> {
 test "each molecule takes the moves that touch it and are left, pulls first" {
   var rng = random.new(each(0..300))
   (card, target) = random_rebuild(edit rng)
-  expect in_order(card, target) == plain_order(card, target)
+  expect in_order(card, target, none) == plain_order(card, target)
+}
+
+fn most_in_use(card: Card, steps: [Step]) -> Int {
+  var in_use = card.start.sticks.size, most = in_use
+  for step in steps {
+    in_use += if step.move is :add(_) { 1 } else { -1 }
+    most = max(most, in_use)
+  }
+
+  most
+}
+
+// Wherever the sticks run out, the next pull is moved to just before that molecule's adds.
+fn plain_order_within(card: Card, target: Side, max_sticks: Size) -> List<Step> {
+  var steps = plain_order(card, target)
+  for done in 0..steps.size {
+    if most_in_use(card, steps[..done + 1]) <= max_sticks { continue }
+    molecule = steps[done].molecule
+    next = steps[done..].find_where(step => step.move is :pull(_)) else panic("no pull is left")
+    pulled = steps.remove(done + next)
+    first_add = steps.find_where(step => step.molecule == molecule and step.move is :add(_))
+    steps.insert(first_add else panic("only an add takes a stick"), Step { ..pulled, molecule })
+  }
+
+  steps
+}
+
+test "a limit on the sticks is kept, and only changes the order where they'd run out" {
+  var rng = random.new(1), changed = 0
+  for _ in 0..4000 {
+    (card, target) = random_rebuild(edit rng)
+    max_sticks = max(card.start.sticks.size, target.model.sticks.size) + rng.below(2)
+    steps = in_order(card, target, max_sticks)
+    expect steps == plain_order_within(card, target, max_sticks)
+    expect most_in_use(card, steps) <= max_sticks
+
+    usual = plain_order(card, target)
+    expect (steps == usual) == (most_in_use(card, usual) <= max_sticks)
+    if steps != usual { changed += 1 }
+  }
+
+  expect changed > 30
 }
