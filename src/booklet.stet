@@ -21,6 +21,19 @@ pub fn Entry.start(self, holes: Holes) -> Side { Side.of(@start_terms, holes) }
 
 pub fn Entry.target(self, holes: Holes) -> Side { Side.of(@target_terms, holes) }
 
+pub fn Booklet.smallest_box(self) -> Stock {
+  // A box fits every lesson just if it has all of this one's parts.
+  claim every box: Stock {
+    box.covers(result) == every entry in @entries {
+      box.fits(entry.start(@holes).model, entry.target(@holes).model)
+    }
+  }
+
+  stock.smallest_box(
+    @entries.map(entry => stock.needed(entry.start(@holes).model, entry.target(@holes).model))
+  )
+}
+
 pub data BadFile { messages: List<Text> }
 
 table Keyword | label: Str? {

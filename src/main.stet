@@ -154,9 +154,9 @@ fn print_booklet(book: Booklet, effort: Effort) {
   }
 
   // A box fits every lesson just if it has all the parts of the smallest box.
-  claim before Stock.listing(smallest) {
+  claim before Stock.listing(listed) {
     every box: Stock {
-      box.covers(smallest) == every entry in book.entries {
+      box.covers(listed) == every entry in book.entries {
         box.fits(entry.start(book.holes).model, entry.target(book.holes).model)
       }
     }
@@ -165,16 +165,9 @@ fn print_booklet(book: Booklet, effort: Effort) {
   // No lesson is found to have different balls once the printing has begun.
   claim if fails Failure { trouble, .. } { trouble == :no_card }
 
+  smallest = book.smallest_box()
   var outcomes = List<Outcome>()
   for at, entry in book.entries {
-    invariant outcomes.size == at
-    invariant every done, earlier in book.entries[..at] {
-      every box: Stock {
-        box.covers(outcomes[done].need)
-          == box.fits(earlier.start(book.holes).model, earlier.target(book.holes).model)
-      }
-    }
-
     start = entry.start(book.holes)
     target = entry.target(book.holes)
     lesson = plan(start, target, effort) catch e {
@@ -191,7 +184,7 @@ fn print_booklet(book: Booklet, effort: Effort) {
     outcomes.push(Outcome.of(lesson))
   }
 
-  print_page(summary.text(outcomes))
+  print_page(summary.text(outcomes, smallest))
 }
 
 fn print_page(text: Str) {
