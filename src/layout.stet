@@ -1,6 +1,6 @@
 // Writes a card out for the classroom.
 import unicode/wrapping
-import ./sheet { Sheet }
+import ./sheet { Instruction, Sheet }
 
 const card_width = 78.0
 
@@ -10,7 +10,7 @@ pub fn text(sheet: Sheet) -> Text {
   // Each part of the sheet is printed once, under its own heading, and nothing else is.
   spec heading = wrapped(sheet.title, "") + [""] + sheet.parts
   spec start = ["", "Start with these, and label the balls:"] + indented(sheet.start)
-  spec steps = [""] + numbered(sheet.steps)
+  spec steps = numbered(sheet.steps)
   spec finish = ["", "You now have:"] + indented(sheet.finish)
   spec remarks = ["", sheet.comparison, sheet.certainty, disclaimer]
   claim result == (heading + start + steps + finish + remarks).join("\n") + "\n"
@@ -20,7 +20,6 @@ pub fn text(sheet: Sheet) -> Text {
     + sheet.parts
     + ["", "Start with these, and label the balls:"]
     + indented(sheet.start)
-    + [""]
     + numbered(sheet.steps)
     + ["", "You now have:"]
     + indented(sheet.finish)
@@ -35,19 +34,31 @@ pub fn booklet_page(number: Int, title: Str, sheet: Sheet) -> Text {
   "Lesson {number}: {title}\n\n{text(sheet)}\n"
 }
 
-fn numbered(steps: [Text]) -> List<Text> {
-  claim result.size == steps.size + 1
-  claim every at, step in steps {
-    result[at + 1].ends_with(signed_decimal(at + 1) + ". " + step)
+// Returns each step's line, which follows a blank line and a heading if it begins a molecule.
+fn numbered(steps: [Instruction]) -> List<Text> {
+  claim if steps.is_empty() {
+    result == ["", "There's no stick to move."]
+  } else {
+    result.size == steps.size
   }
 
-  if steps.is_empty() { return ["There's no stick to move."] }
+  claim every at, step in steps {
+    result[at].ends_with(signed_decimal(at + 1) + ". " + step.text)
+      and if step.begins is some(name) {
+        result[at].starts_with("\nSteps for ".bytes + name + ":\n  ")
+      } else {
+        result[at].starts_with("  ")
+      }
+  }
 
-  var lines: List<Text> = ["Steps:"]
+  if steps.is_empty() { return ["", "There's no stick to move."] }
+
+  var lines = List<Text>()
   number_width = "{steps.size}".size
   for at, step in steps {
+    heading = if step.begins is some(name) { "\nSteps for {name}:\n" } else { "" }
     number = "{at + 1}".pad_start(number_width)
-    lines.push("  {number}. {step}")
+    lines.push("{heading}  {number}. {step.text}")
   }
 
   lines

@@ -12,8 +12,16 @@ test "breaking a line keeps its words in order, and only one that's too long ove
   expect lines[0].starts_with("  w") and lines[1..].all(line => line.starts_with("    C"))
 }
 
-test "step numbers line up" {
-  expect numbered(List.filled(10, "Pull."))[9..] == ["   9. Pull.", "  10. Pull."]
+test "step numbers run on from one molecule to the next, and line up" {
+  var steps = List.filled(10, Instruction { begins: none, text: "Pull." })
+  steps[9].begins = "water"
+  expect numbered(steps)[8..].join("\n") == "   9. Pull.\n\nSteps for water:\n  10. Pull."
+}
+
+test "a heading isn't wrapped" {
+  name = "very ".repeat(20) + "long"
+  expect numbered([Instruction { begins: name, text: "Pull." }])
+    == ["\nSteps for {name}:\n  1. Pull."]
 }
 
 test "an accented letter takes one column" {

@@ -71,11 +71,12 @@ fn plan(start: Side, target: Side, effort: Effort) -> Lesson {
 
 fn print_card(start_text: Str, target_text: Str, effort: Effort) {
   // What's printed is the card for the two sides that were asked for.
-  claim before Sheet.of(from, to, planned) {
+  claim before Sheet.of(from, to, planned, max_sticks) {
     from == side.parse(start_text)
       and to == side.parse(target_text)
       and last Lesson.plan returned lesson
       and lesson == planned
+      and max_sticks is none
   }
 
   claim if succeeds {
@@ -109,7 +110,7 @@ fn print_card(start_text: Str, target_text: Str, effort: Effort) {
   start = read_side("START", start_text)
   target = read_side("TARGET", target_text)
   lesson = plan(start, target, effort)
-  io.write_stdout(layout.text(Sheet.of(start, target, lesson))) catch e {
+  io.write_stdout(layout.text(Sheet.of(start, target, lesson, max_sticks: none))) catch e {
     fail Failure { trouble: :no_card, messages: ["the card is incomplete: {e}"] }
   }
 }
@@ -135,20 +136,20 @@ fn print_booklet(book: Booklet, effort: Effort) {
   }
 
   // Every card can be followed to its end with only my box, and my balls' holes.
-  claim before Sheet.of(_, _, lesson) {
+  claim before Sheet.of(_, _, lesson, _) {
     lesson.card.start.holes == book.holes
       and if book.box is some(box) { box.lasts(lesson.card) } else { true }
   }
 
   claim before Lesson.plan(_, _, max_work) { max_work == effort * work_per_effort }
-  claim before Sheet.of(_, _, planned) { last Lesson.plan returned lesson and lesson == planned }
+  claim before Sheet.of(_, _, planned, _) { last Lesson.plan returned lesson and lesson == planned }
   claim before layout.booklet_page(_, _, shown) { last Sheet.of returned made and made == shown }
 
   // A page has the title and the two sides of the lesson with its number.
   claim before layout.booklet_page(number, title, shown) {
     book.entries.get(number - 1) is some(entry)
       and title == entry.title
-      and any Sheet.of(from, to, _) returned made {
+      and any Sheet.of(from, to, _, _) returned made {
         made == shown and from == entry.start(book.holes) and to == entry.target(book.holes)
       }
   }
@@ -180,7 +181,8 @@ fn print_booklet(book: Booklet, effort: Effort) {
       stock.a_box_lasts_just_if_it_fits(box, lesson.card)
     }
 
-    print_page(layout.booklet_page(at + 1, entry.title, Sheet.of(start, target, lesson)))
+    page = Sheet.of(start, target, lesson, max_sticks: smallest.sticks)
+    print_page(layout.booklet_page(at + 1, entry.title, page))
     outcomes.push(Outcome.of(lesson))
   }
 

@@ -24,7 +24,7 @@ test "a whole card" {
       ethene (C2H4): C1=C2 C1-H1 C1-H2 C2-H3 C2-H4
       hydrogen (H2): H5-H6
 
-    Steps:
+    Steps for ethane:
       1. Pull a stick between C1 and C2.
       2. Pull a stick between H5 and H6.
       3. Add a stick between C1 and H5.
@@ -89,31 +89,41 @@ test "a repeated lesson gets copies of the single lesson's card" {
         C32-H64 O32-C33 C33-O33 C33-C34 C33-H65 O33-H66 C34-O34 C34-C35 C34-H67
         O34-H68 C35-O35 C35-C36 C35-H69 O35-H70 C36-O36 C36-H71 O36-H72
 
-    Steps:
+    Steps for sucrose:
        1. Pull a stick between C3 and O3.
        2. Pull a stick between C9 and H17.
        3. Pull a stick between O9 and H18.
        4. Pull a stick between C10 and C11.
-       5. Pull a stick between C15 and O15.
-       6. Pull a stick between C21 and H41.
-       7. Pull a stick between O21 and H42.
-       8. Pull a stick between C22 and C23.
-       9. Pull a stick between C27 and O27.
-      10. Pull a stick between C33 and H65.
-      11. Pull a stick between O33 and H66.
-      12. Pull a stick between C34 and C35.
-      13. Add a stick between C3 and O9.
-      14. Add a stick between O3 and H18.
-      15. Add a stick between C9 and C11.
-      16. Add a stick between C10 and H17.
-      17. Add a stick between C15 and O21.
-      18. Add a stick between O15 and H42.
-      19. Add a stick between C21 and C23.
-      20. Add a stick between C22 and H41.
-      21. Add a stick between C27 and O33.
-      22. Add a stick between O27 and H66.
-      23. Add a stick between C33 and C35.
-      24. Add a stick between C34 and H65.
+       5. Add a stick between C3 and O9.
+       6. Add a stick between C9 and C11.
+       7. Add a stick between C10 and H17.
+
+    Steps for sucrose:
+       8. Pull a stick between C15 and O15.
+       9. Pull a stick between C21 and H41.
+      10. Pull a stick between O21 and H42.
+      11. Pull a stick between C22 and C23.
+      12. Add a stick between C15 and O21.
+      13. Add a stick between C21 and C23.
+      14. Add a stick between C22 and H41.
+
+    Steps for sucrose:
+      15. Pull a stick between C27 and O27.
+      16. Pull a stick between C33 and H65.
+      17. Pull a stick between O33 and H66.
+      18. Pull a stick between C34 and C35.
+      19. Add a stick between C27 and O33.
+      20. Add a stick between C33 and C35.
+      21. Add a stick between C34 and H65.
+
+    Steps for water:
+      22. Add a stick between O3 and H18.
+
+    Steps for water:
+      23. Add a stick between O15 and H42.
+
+    Steps for water:
+      24. Add a stick between O27 and H66.
 
     You now have:
       sucrose (C12H22O11): O1-C1 O1-H1 C1-C2 C1-H2 C1-H3 C2-O2 C2-C6 C2-H4 O2-C3
@@ -168,17 +178,21 @@ test "a card is copied at a low effort too" {
         C14-O15 C14-C18 O14-H28 O15-C15 C15-C16 C15-C17 C15-H29 C16-O16 C16-H30
         C16-H31 O16-H32 C17-O17 C17-C18 C17-H33 O17-H34 C18-O18 C18-H35 O18-H36
 
-    Steps:
+    Steps for glucose:
        1. Pull a stick between C1 and H3.
        2. Pull a stick between C2 and O3.
-       3. Pull a stick between C7 and H15.
-       4. Pull a stick between C8 and O9.
-       5. Pull a stick between C13 and H27.
-       6. Pull a stick between C14 and O15.
-       7. Add a stick between C1 and O3.
-       8. Add a stick between C2 and H3.
-       9. Add a stick between C7 and O9.
-      10. Add a stick between C8 and H15.
+       3. Add a stick between C1 and O3.
+       4. Add a stick between C2 and H3.
+
+    Steps for glucose:
+       5. Pull a stick between C7 and H15.
+       6. Pull a stick between C8 and O9.
+       7. Add a stick between C7 and O9.
+       8. Add a stick between C8 and H15.
+
+    Steps for glucose:
+       9. Pull a stick between C13 and H27.
+      10. Pull a stick between C14 and O15.
       11. Add a stick between C13 and O15.
       12. Add a stick between C14 and H27.
 
@@ -218,17 +232,23 @@ test "a repeated lesson keeps its own card if copies would take more moves" {
       OCCO (C2H6O2): O3-C11 O3-H27 C11-C12 C11-H28 C11-H29 C12-O4 C12-H30
         C12-H31 O4-H32
 
-    Steps:
-       1. Pull a stick between C1 and H3.
-       2. Pull a stick between C2 and C3.
-       3. Pull a stick between C7 and C8.
-       4. Pull a stick between C10 and O2.
-       5. Pull a stick between C11 and C12.
-       6. Add a stick between C1 and O2.
-       7. Add a stick between C2 and C12.
-       8. Add a stick between C3 and C8.
-       9. Add a stick between H3 and C7.
-      10. Add a stick between C10 and C11.
+    Steps for propane:
+       1. Pull a stick between C2 and C3.
+       2. Pull a stick between C7 and C8.
+       3. Add a stick between C3 and C8.
+
+    Steps for propane:
+       4. Pull a stick between C1 and H3.
+       5. Add a stick between H3 and C7.
+
+    Steps for OCCCO:
+       6. Pull a stick between C10 and O2.
+       7. Pull a stick between C11 and C12.
+       8. Add a stick between C10 and C11.
+
+    Steps for OCCCO:
+       9. Add a stick between C1 and O2.
+      10. Add a stick between C2 and C12.
 
     You now have:
       propane (C3H8): C4-C3 C4-H8 C4-H9 C4-H10 C3-C8 C3-H6 C3-H7 C8-H18 C8-H19
@@ -446,7 +466,7 @@ test "a whole booklet, with my names and my box" {
         C3-O3 C3-C4 C3-H5 O3-H6 C4-O4 C4-C5 C4-H7 O4-H8 C5-O5 C5-C6 C5-H9 O5-H10
         C6-O6 C6-H11 O6-H12
 
-    Steps:
+    Steps for lactic acid:
        1. Pull a stick between O1 and C1.
        2. Pull a stick between C2 and O2.
        3. Pull a stick between C3 and H5.
@@ -457,10 +477,12 @@ test "a whole booklet, with my names and my box" {
        8. Add a stick between O1 and C6.
        9. Add a stick between C1 and H5.
       10. Add a stick between C2 and O5.
-      11. Add a stick between O2 and C3.
-      12. Add a stick between C5 and H11.
-      13. Add a stick between C5 and H12.
-      14. Add a stick between C6 and O6.
+      11. Add a stick between C6 and O6.
+
+    Steps for lactic acid:
+      12. Add a stick between O2 and C3.
+      13. Add a stick between C5 and H11.
+      14. Add a stick between C5 and H12.
 
     You now have:
       lactic acid (C3H6O3): C1-C2 C1-H2 C1-H3 C1-H5 C2-O5 C2-C6 C2-H4 O5-H10
@@ -484,11 +506,13 @@ test "a whole booklet, with my names and my box" {
       hydrogen chloride (HCl): Cl1-H1
       hydrogen chloride (HCl): Cl2-H2
 
-    Steps:
+    Steps for magnesium chloride:
       1. Pull a stick between Cl1 and H1.
       2. Pull a stick between Cl2 and H2.
       3. Add a stick between Mg1 and Cl1.
       4. Add a stick between Mg1 and Cl2.
+
+    Steps for hydrogen:
       5. Add a stick between H1 and H2.
 
     You now have:
@@ -531,9 +555,11 @@ test "a booklet with my own holes and metals" {
       copper oxide (CuO): Cu1=O1
       charcoal (C): C1
 
-    Steps:
+    Steps for copper:
       1. Pull a stick between Cu1 and O1.
       2. Pull a stick between Cu1 and O1.
+
+    Steps for carbon monoxide:
       3. Add a stick between O1 and C1.
       4. Add a stick between O1 and C1.
       5. Add a stick between O1 and C1.
@@ -557,7 +583,7 @@ test "a booklet with my own holes and metals" {
       [Fe] (Fe): Fe1
       [S] (S): S1
 
-    Steps:
+    Steps for iron sulfide:
       1. Add a stick between Fe1 and S1.
       2. Add a stick between Fe1 and S1.
 
@@ -598,7 +624,7 @@ test "a booklet lists the lessons that stopped early, at the effort that was giv
       1-propanol (C3H8O): C1-C2 C1-H1 C1-H2 C1-H3 C2-C3 C2-H4 C2-H5 C3-O1 C3-H6
         C3-H7 O1-H8
 
-    Steps:
+    Steps for 2-propanol:
       1. Pull a stick between C2 and H5.
       2. Pull a stick between C3 and O1.
       3. Add a stick between C2 and O1.
@@ -646,10 +672,12 @@ test "a booklet lists the lessons that stopped early, at the effort that was giv
       2-propanol (C3H8O): C4-C5 C4-H9 C4-H10 C4-H11 C5-O2 C5-C6 C5-H12 O2-H13
         C6-H14 C6-H15 C6-H16
 
-    Steps:
+    Steps for diisopropyl ether:
       1. Pull a stick between O1 and H5.
       2. Pull a stick between C5 and O2.
       3. Add a stick between O1 and C5.
+
+    Steps for water:
       4. Add a stick between H5 and O2.
 
     You now have:
@@ -738,6 +766,45 @@ test "a name that reads as SMILES gives no booklet" {
   expect OldModule.match_atoms never called
 }
 
+// The first molecule needs a stick that only the oxygen can spare.
+const short_lesson = "lesson Short: 2 [H] + oxygen -> hydrogen + 2 [O]\n"
+
+fn printed_steps() -> List<Text> {
+  Stdout.out.utf8_lossy()
+    .lines()
+    .filter(line => line.starts_with("Steps") or line.contains(" a stick between "))
+    .map(line => "{line.trim()}")
+}
+
+test "a card never takes more sticks than the smallest box has" {
+  box = each("", "box: 2 H, 2 O, 2 sticks", "box: 2 H, 2 O, 9 sticks")
+  expect rebuild_booklet(short_lesson + box) == 0
+  expect Stdout.out.ends_with("Smallest box: 2 H, 2 O, 2 sticks\n")
+  expect printed_steps() == [
+    "Steps for hydrogen:",
+    "1. Pull a stick between O1 and O2.",
+    "2. Add a stick between H1 and H2.",
+    "Steps for [O]:",
+    "3. Pull a stick between O1 and O2.",
+  ]
+}
+
+test "no pull is early on a single card, or if a later lesson makes the smallest box enough" {
+  if each(true, false) {
+    expect rebuild(["2 [H] + oxygen", "hydrogen + 2 [O]"]) == 0
+  } else {
+    expect rebuild_booklet(short_lesson + "lesson Three sticks: nitrogen -> nitrogen") == 0
+  }
+
+  expect printed_steps() == [
+    "Steps for hydrogen:",
+    "1. Add a stick between H1 and H2.",
+    "Steps for [O]:",
+    "2. Pull a stick between O1 and O2.",
+    "3. Pull a stick between O1 and O2.",
+  ]
+}
+
 const water_lesson = "lesson Water: water -> water\n"
 
 test "START or TARGET beside --booklet is refused" {
@@ -774,8 +841,34 @@ test "a booklet that can't be written is reported" {
   expect Log.lines[0].starts_with("rebuild: the booklet is incomplete: ")
 }
 
+fn number_after(text: Str, label: Str) -> Int {
+  rest = text.cut_text(label).1 else panic("no label")
+  rest[..rest.skip(0, ascii_set("0123456789"))].to_int() else panic("no number")
+}
+
+fn most_sticks_in_use(card: Str) -> Int {
+  var in_use = number_after(card, "\nSticks: "), most = in_use
+  for line in card.lines() {
+    if line.contains(". Add ") { in_use += 1 }
+    if line.contains(". Pull ") { in_use -= 1 }
+    most = max(most, in_use)
+  }
+
+  most
+}
+
+// A card's moves in sorted order, and its text before and after them.
+fn unordered(card: Str) -> (List<Text>, Text, Text) {
+  moves = card.lines().filter(line => line.contains(" a stick between "))
+  (
+    moves.map(line => "{line.cut_text(". ").1 else panic("no number")}").sorted(),
+    "{card.cut_text("Steps for ").0}",
+    "{card.cut_text("You now have:").1 else panic("no finish")}",
+  )
+}
+
 test "a booklet has the cards that the command prints alone, and a box that only just fits" {
-  var rng = random.new(each(0..60)), file = "", pages = ""
+  var rng = random.new(each(0..60)), file = "", pages = List<Text>()
   options: List<Text> = ["--effort", "{rng.below(2)}"]
   for number in 1..=1 + rng.below(3) {
     (from, to) = plain.random_single_lesson(edit rng)
@@ -784,15 +877,30 @@ test "a booklet has the cards that the command prints alone, and a box that only
       (plain.written(plain.repeated(from, times)), plain.written(plain.repeated(to, times)))
     expect rebuild(options + [start, target]) == 0
     file.add("lesson Any: {start} -> {target}\n")
-    pages.add("Lesson {number}: Any\n\n{Stdout.out.utf8_lossy()}\n")
+    pages.push("Lesson {number}: Any\n\n{Stdout.out.utf8_lossy()}\n")
     Stdout.out.clear()
   }
 
   file.add("holes: H {1 + rng.below(6)}, Na {1 + rng.below(6)}, O {2 + rng.below(5)}, N 3, C 6\n")
-  expect rebuild_booklet(file, options) == 0 and Stdout.out.starts_with("{pages}Lessons: ")
+  expect rebuild_booklet(file, options) == 0
 
   printed = Stdout.out.utf8_lossy()
   box = (printed.cut_text("Smallest box: ").1 else panic("no box is given")).trim()
+  sticks = number_after(box.cut_last(',').1 else panic("no sticks are given"), " ")
+  var page_start = 0
+  for alone in pages {
+    size = printed[page_start..].find_bytes("\nLesson") else panic("nothing follows a page")
+    page = printed[page_start..][..size + 1]
+    if most_sticks_in_use(alone) <= sticks {
+      expect page == alone
+    } else {
+      expect unordered(page) == unordered(alone) and most_sticks_in_use(page) == sticks
+    }
+
+    page_start += page.size
+  }
+
+  expect printed[page_start..].starts_with("Lessons: ")
   expect rebuild_booklet("{file}box: {box}", options) == 0
   Stdout.out.clear()
   items = box.split_text(", ").map(item => "{item}")

@@ -4,16 +4,20 @@ import ./kit { Bond, Element, Model, Stick }
 import ./labels { label }
 import ./lesson { Lesson }
 import ./side { Molecule, Side, sticks_in }
+import ./steps { Step }
 
 pub type Sheet {
   pub readonly title: Text,
   pub readonly parts: List<Text>,
-  pub readonly start: List<Text>,   // one for each molecule
-  pub readonly steps: List<Text>,   // one for each move
-  pub readonly finish: List<Text>,  // one for each molecule
+  pub readonly start: List<Text>,         // one for each molecule
+  pub readonly steps: List<Instruction>,  // one for each move
+  pub readonly finish: List<Text>,        // one for each molecule
   pub readonly comparison: Text,
   pub readonly certainty: Text,
 }
+
+// The first of a molecule's steps has that molecule's name, for a heading.
+pub data Instruction { begins: Text?, text: Text }
 
 // The specs below call each atom by a name from a list. The start's are its balls' labels.
 spec fn start_names(card: Card) -> [[u8]] {
@@ -62,6 +66,17 @@ spec fn lists(entries: [Text], listed: Side, names: [[u8]]) -> Bool {
     and every at, molecule in listed.molecules { shows(entries[at], molecule, names) }
 }
 
+spec fn instructs(shown: [Instruction], ordered: [Step], target: Side, names: [[u8]]) -> Bool {
+  shown.size == ordered.size and every at, step in ordered {
+    shown[at].text == step_text(step.move, names)
+      and if at > 0 and ordered[at - 1].molecule == step.molecule {
+        shown[at].begins is none
+      } else {
+        target.molecules.get(step.molecule) is some(molecule) and shown[at].begins == molecule.name
+      }
+  }
+}
+
 spec fn states_counts(line: [u8], moves: Int, old_moves: Int) -> Bool {
   line
     == "Moves: ".bytes
@@ -77,15 +92,17 @@ spec fn states_counts(line: [u8], moves: Int, old_moves: Int) -> Bool {
       }
 }
 
-pub fn Sheet.of(start: Side, target: Side, lesson: Lesson) -> Sheet {
+pub fn Sheet.of(start: Side, target: Side, lesson: Lesson, max_sticks: Size?) -> Sheet {
   proved require lesson.card.start == start.model and lesson.card.target == target.model
 
   claim lists(result.start, start, start_names(lesson.card))
   claim lists(result.finish, target, finish_names(lesson.card))
-  claim result.steps.size == lesson.card.moves.size
-  claim every at, move in lesson.card.moves {
-    result.steps[at] == step_text(move, start_names(lesson.card))
-  }
+  claim instructs(
+    result.steps,
+    steps.in_order(lesson.card, target, max_sticks),
+    target,
+    start_names(lesson.card),
+  )
 
   claim states_counts(result.comparison, lesson.card.moves.size, lesson.old_card.moves.size)
   claim result.certainty
@@ -101,7 +118,7 @@ pub fn Sheet.of(start: Side, target: Side, lesson: Lesson) -> Sheet {
     title: "{start.title} -> {target.title}",
     parts: parts(start.model, target.model),
     start: molecules(start, names),
-    steps: lesson.card.moves.map(move => step(move, names)),
+    steps: instructions(steps.in_order(lesson.card, target, max_sticks), target, names),
     finish: molecules(target, moved),
     comparison: comparison(lesson),
     certainty: certainty(lesson),
@@ -171,7 +188,20 @@ fn bond_symbol(sticks: Int) -> Str {
   }
 }
 
-fn step(move: Move, names: [Text]) -> Text {
+fn instructions(ordered: [Step], target: Side, names: [Text]) -> List<Instruction> {
+  claim instructs(result, ordered, target, names)
+
+  var shown = List<Instruction>()
+  for at, step in ordered {
+    is_first = at == 0 or ordered[at - 1].molecule != step.molecule
+    begins = if is_first { target.molecules[step.molecule].name } else { none }
+    shown.push(Instruction { begins, text: sentence(step.move, names) })
+  }
+
+  shown
+}
+
+fn sentence(move: Move, names: [Text]) -> Text {
   claim result == step_text(move, names)
 
   (verb, stick) = match move {

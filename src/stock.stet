@@ -40,8 +40,8 @@ pub proof fn a_box_lasts_just_if_it_fits(box: Stock, card: Card) {
   prove in_use_after(card.start.sticks, card.moves[..card.moves.size]) == card.target.sticks.size
 }
 
-// The two models must have the same balls. Every pull comes before any add, so the most sticks are
-// in use at the start or at the end, whatever the card is.
+// The two models must have the same balls. The sticks of the larger model are enough for any card,
+// since a molecule can take later pulls early.
 pub fn needed(start: Model, target: Model) -> Stock {
   claim every element: Element { result.balls_of(element) == start.balls.count_of(element) }
   claim every box: Stock { box.covers(result) == box.fits(start, target) }

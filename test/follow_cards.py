@@ -122,7 +122,7 @@ def follow_card(card, start, target, holes):
     most_sticks = in_use = sticks_at_start = sticks.total()
     steps = re.findall(rf"(\d+)\. (Pull|Add) a stick between ({LABEL}) and ({LABEL})\.", card)
     assert [int(step[0]) for step in steps] == list(range(1, len(steps) + 1)), card
-    assert "Pull" not in card.partition(". Add ")[2], card
+    assert not re.search(r"\. Add .*\n.*\. Pull ", card), card
     for _, verb, a, b in steps:
         change = 1 if verb == "Add" else -1
         sticks[frozenset((a, b))] += change
