@@ -40,6 +40,207 @@ test "a whole card" {
     """
 }
 
+test "each of two waters has its own heading, and the numbers run on" {
+  expect rebuild(["methane + 2 oxygen", "carbon dioxide + 2 water"]) == 0
+  expect Stdout.out == """
+    methane + 2 oxygen -> carbon dioxide + 2 water
+
+    Balls: 1 C, 4 H, 4 O
+    Sticks: 8
+
+    Start with these, and label the balls:
+      methane (CH4): C1-H1 C1-H2 C1-H3 C1-H4
+      oxygen (O2): O1=O2
+      oxygen (O2): O3=O4
+
+    Steps for carbon dioxide:
+       1. Pull a stick between C1 and H1.
+       2. Pull a stick between C1 and H2.
+       3. Pull a stick between C1 and H3.
+       4. Pull a stick between C1 and H4.
+       5. Pull a stick between O1 and O2.
+       6. Pull a stick between O1 and O2.
+       7. Add a stick between C1 and O1.
+       8. Add a stick between C1 and O1.
+       9. Add a stick between C1 and O2.
+      10. Add a stick between C1 and O2.
+
+    Steps for water:
+      11. Pull a stick between O3 and O4.
+      12. Pull a stick between O3 and O4.
+      13. Add a stick between H1 and O3.
+      14. Add a stick between H2 and O3.
+
+    Steps for water:
+      15. Add a stick between H3 and O4.
+      16. Add a stick between H4 and O4.
+
+    You now have:
+      carbon dioxide (CO2): O1=C1 C1=O2
+      water (H2O): O3-H1 O3-H2
+      water (H2O): O4-H3 O4-H4
+
+    Moves: 16, the same as the old card.
+    No card can take fewer moves.
+    This card is for rebuilding models. It doesn't show how a real reaction goes.
+
+    """
+}
+
+test "a pull goes to the first molecule that it touches" {
+  expect rebuild(["acetic acid + ethanol", "ethyl acetate + water"]) == 0
+  expect Stdout.out == """
+    acetic acid + ethanol -> ethyl acetate + water
+
+    Balls: 4 C, 10 H, 3 O
+    Sticks: 16
+
+    Start with these, and label the balls:
+      acetic acid (C2H4O2): C1-C2 C1-H1 C1-H2 C1-H3 C2=O1 C2-O2 O2-H4
+      ethanol (C2H6O): C3-C4 C3-H5 C3-H6 C3-H7 C4-O3 C4-H8 C4-H9 O3-H10
+
+    Steps for ethyl acetate:
+      1. Pull a stick between C2 and O2.
+      2. Pull a stick between O3 and H10.
+      3. Add a stick between C2 and O3.
+
+    Steps for water:
+      4. Add a stick between O2 and H10.
+
+    You now have:
+      ethyl acetate (C4H8O2): C3-C4 C3-H5 C3-H6 C3-H7 C4-O3 C4-H8 C4-H9 O3-C2
+        C2=O1 C2-C1 C1-H1 C1-H2 C1-H3
+      water (H2O): O2-H4 O2-H10
+
+    Moves: 4, which is 8 fewer than the old card's 12.
+    No card can take fewer moves.
+    This card is for rebuilding models. It doesn't show how a real reaction goes.
+
+    """
+}
+
+test "the target's order decides which molecule is first" {
+  expect rebuild(["acetic acid + ethanol", "water + ethyl acetate"]) == 0
+  expect Stdout.out == """
+    acetic acid + ethanol -> water + ethyl acetate
+
+    Balls: 4 C, 10 H, 3 O
+    Sticks: 16
+
+    Start with these, and label the balls:
+      acetic acid (C2H4O2): C1-C2 C1-H1 C1-H2 C1-H3 C2=O1 C2-O2 O2-H4
+      ethanol (C2H6O): C3-C4 C3-H5 C3-H6 C3-H7 C4-O3 C4-H8 C4-H9 O3-H10
+
+    Steps for water:
+      1. Pull a stick between C2 and O2.
+      2. Pull a stick between O3 and H10.
+      3. Add a stick between O2 and H10.
+
+    Steps for ethyl acetate:
+      4. Add a stick between C2 and O3.
+
+    You now have:
+      water (H2O): O2-H4 O2-H10
+      ethyl acetate (C4H8O2): C3-C4 C3-H5 C3-H6 C3-H7 C4-O3 C4-H8 C4-H9 O3-C2
+        C2=O1 C2-C1 C1-H1 C1-H2 C1-H3
+
+    Moves: 4, which is 6 fewer than the old card's 10.
+    No card can take fewer moves.
+    This card is for rebuilding models. It doesn't show how a real reaction goes.
+
+    """
+}
+
+test "a molecule with no steps has no heading" {
+  expect rebuild(["ethene + water + hydrogen", "water + ethane"]) == 0
+  expect Stdout.out == """
+    ethene + water + hydrogen -> water + ethane
+
+    Balls: 2 C, 8 H, 1 O
+    Sticks: 9
+
+    Start with these, and label the balls:
+      ethene (C2H4): C1=C2 C1-H1 C1-H2 C2-H3 C2-H4
+      water (H2O): O1-H5 O1-H6
+      hydrogen (H2): H7-H8
+
+    Steps for ethane:
+      1. Pull a stick between C1 and C2.
+      2. Pull a stick between H7 and H8.
+      3. Add a stick between C1 and H7.
+      4. Add a stick between C2 and H8.
+
+    You now have:
+      water (H2O): O1-H5 O1-H6
+      ethane (C2H6): C1-C2 C1-H1 C1-H2 C1-H7 C2-H3 C2-H4 C2-H8
+
+    Moves: 4, the same as the old card.
+    No card can take fewer moves.
+    This card is for rebuilding models. It doesn't show how a real reaction goes.
+
+    """
+}
+
+test "a molecule may have only pulls, or only adds" {
+  expect rebuild(["2 [Na] + Cl[Mg]Cl", "[Mg] + 2 [Na]Cl"]) == 0
+  expect Stdout.out == """
+    2 [Na] + Cl[Mg]Cl -> [Mg] + 2 [Na]Cl
+
+    Balls: 2 Cl, 1 Mg, 2 Na
+    Sticks: 2
+
+    Start with these, and label the balls:
+      [Na] (Na): Na1
+      [Na] (Na): Na2
+      Cl[Mg]Cl (Cl2Mg): Cl1-Mg1 Mg1-Cl2
+
+    Steps for [Mg]:
+      1. Pull a stick between Cl1 and Mg1.
+      2. Pull a stick between Mg1 and Cl2.
+
+    Steps for [Na]Cl:
+      3. Add a stick between Na1 and Cl1.
+
+    Steps for [Na]Cl:
+      4. Add a stick between Na2 and Cl2.
+
+    You now have:
+      [Mg] (Mg): Mg1
+      [Na]Cl (ClNa): Na1-Cl1
+      [Na]Cl (ClNa): Na2-Cl2
+
+    Moves: 4, the same as the old card.
+    No card can take fewer moves.
+    This card is for rebuilding models. It doesn't show how a real reaction goes.
+
+    """
+}
+
+test "a card with no moves has no heading" {
+  expect rebuild(["ethanol + water", "water + OCC"]) == 0
+  expect Stdout.out == """
+    ethanol + water -> water + OCC
+
+    Balls: 2 C, 8 H, 2 O
+    Sticks: 10
+
+    Start with these, and label the balls:
+      ethanol (C2H6O): C1-C2 C1-H1 C1-H2 C1-H3 C2-O1 C2-H4 C2-H5 O1-H6
+      water (H2O): O2-H7 O2-H8
+
+    There's no stick to move.
+
+    You now have:
+      water (H2O): O2-H7 O2-H8
+      OCC (C2H6O): O1-C2 O1-H6 C2-C1 C2-H4 C2-H5 C1-H1 C1-H2 C1-H3
+
+    Moves: 0, the same as the old card.
+    No card can take fewer moves.
+    This card is for rebuilding models. It doesn't show how a real reaction goes.
+
+    """
+}
+
 test "a card says how many moves it saves" {
   expect rebuild(["C(C)CCO", "OCCCC"]) == 0
   expect Stdout.out.contains("There's no stick to move.\n")
@@ -694,6 +895,85 @@ test "a booklet lists the lessons that stopped early, at the effort that was giv
     Moves: 8, against 8 on the old cards.
     Stopped early: 1, 3
     Smallest box: 6 C, 16 H, 2 O, 22 sticks
+
+    """
+}
+
+test "a booklet's headings have my names" {
+  file = """
+    box: 4 H, 2 Cl, 4 O, 1 Zn, 6 sticks
+    holes: Zn 2
+    molecule Zinc chloride: Cl[Zn]Cl
+    lesson Zinc in acid: [Zn] + 2 hydrogen chloride -> zinc chloride + hydrogen
+    lesson Bubbles: 2 hydrogen peroxide -> 2 water + oxygen
+
+    """
+  expect rebuild_booklet(file) == 0
+  expect Stdout.out == """
+    Lesson 1: Zinc in acid
+
+    [Zn] + 2 hydrogen chloride -> Zinc chloride + hydrogen
+
+    Balls: 2 H, 2 Cl, 1 Zn
+    Sticks: 2, and 1 more for the rebuild
+
+    Start with these, and label the balls:
+      [Zn] (Zn): Zn1
+      hydrogen chloride (HCl): Cl1-H1
+      hydrogen chloride (HCl): Cl2-H2
+
+    Steps for Zinc chloride:
+      1. Pull a stick between Cl1 and H1.
+      2. Pull a stick between Cl2 and H2.
+      3. Add a stick between Zn1 and Cl1.
+      4. Add a stick between Zn1 and Cl2.
+
+    Steps for hydrogen:
+      5. Add a stick between H1 and H2.
+
+    You now have:
+      Zinc chloride (Cl2Zn): Cl1-Zn1 Zn1-Cl2
+      hydrogen (H2): H1-H2
+
+    Moves: 5, the same as the old card.
+    No card can take fewer moves.
+    This card is for rebuilding models. It doesn't show how a real reaction goes.
+
+    Lesson 2: Bubbles
+
+    2 hydrogen peroxide -> 2 water + oxygen
+
+    Balls: 4 H, 4 O
+    Sticks: 6
+
+    Start with these, and label the balls:
+      hydrogen peroxide (H2O2): O1-O2 O1-H1 O2-H2
+      hydrogen peroxide (H2O2): O3-O4 O3-H3 O4-H4
+
+    Steps for water:
+      1. Pull a stick between O1 and O2.
+      2. Pull a stick between O3 and H3.
+      3. Add a stick between O1 and H3.
+
+    Steps for water:
+      4. Pull a stick between O4 and H4.
+      5. Add a stick between O2 and H4.
+
+    Steps for oxygen:
+      6. Add a stick between O3 and O4.
+
+    You now have:
+      water (H2O): O1-H1 O1-H3
+      water (H2O): O2-H2 O2-H4
+      oxygen (O2): O3=O4
+
+    Moves: 6, the same as the old card.
+    No card can take fewer moves.
+    This card is for rebuilding models. It doesn't show how a real reaction goes.
+
+    Lessons: 2
+    Moves: 11, against 11 on the old cards.
+    Smallest box: 4 H, 2 Cl, 4 O, 1 Zn, 6 sticks
 
     """
 }
