@@ -12,6 +12,7 @@ sys.dont_write_bytecode = True
 from textbook import FAT, FAT_TAIL, HOLES, NAMED, are_alike, element, molecule
 
 LABEL = r"[A-Z][a-z]?\d+"
+STEP = rf"(\d+)\. (Pull|Add) a stick between ({LABEL}) and ({LABEL})\."
 
 # The search has to finish each of these in both directions, with the same number of moves.
 CLASSROOM = [
@@ -56,6 +57,15 @@ OWN_KIT = [
     ("25000 [AlH3]", "12500 [AlH2]1[H][AlH2][H]1"),
 ]
 
+# In each, an early molecule needs sticks that a later one frees. The last has the most balls that a
+# side may.
+SHORT_OF_STICKS = [
+    ("2 [H] + oxygen", "hydrogen + 2 [O]"),
+    ("2 [Na] + chlorine + 2 [Mg]=O", "2 [Na]Cl + 2 [Mg] + oxygen"),
+    ("4 [N] + 3 oxygen", "2 nitrogen + 6 [O]"),
+    ("50000 [H] + 25000 chlorine", "25000 hydrogen + 50000 [Cl]"),
+]
+
 
 def rebuild(*arguments):
     return subprocess.run([os.environ["PROGRAM"], *arguments], capture_output=True, text=True)
@@ -73,9 +83,9 @@ def names_in(side):
 
 
 def read_model(card, heading, side):
-    """Returns the balls and the sticks under a heading, which has to show the side's molecules."""
+    """Returns the balls, sticks and molecules under a heading, which has to show the side's."""
     section = card.split(heading + "\n")[1].split("\n\n")[0]
-    balls, sticks = set(), Counter()
+    balls, sticks, molecules = set(), Counter(), []
     for name, entry in zip(names_in(side), re.split(r"\n  (?! )", section), strict=True):
         title, formula, contents = re.fullmatch(
             r"(.+) \((\w+)\): (.+)", " ".join(entry.split())).groups()
@@ -89,12 +99,33 @@ def read_model(card, heading, side):
         assert counts == Counter(map(element, shown)), entry
         assert balls.isdisjoint(shown), entry
         balls.update(shown)
+        molecules.append((name, shown))
 
-    return balls, sticks
+    return balls, sticks, molecules
+
+
+def check_order(card, molecules, sticks_at_start, max_sticks):
+    """Each heading has to be the next molecule's that has steps, and to take all that touch it."""
+    place = {ball: at for at, (_, shown) in enumerate(molecules) for ball in shown}
+    last, in_use = -1, sticks_at_start
+    sections = [part for part in card.split("\n\n") if part.startswith("Steps for ")]
+    assert sum(part.count("\n") for part in sections) == card.count(" a stick between "), card
+    for section in sections:
+        steps = [(verb, min(place[a], place[b])) for _, verb, a, b in re.findall(STEP, section)]
+        own = steps[-1][1]
+        assert own > last and section.startswith(f"Steps for {molecules[own][0]}:\n"), section
+        assert steps == sorted(steps, key=lambda step: (step[0] == "Add", step[1])), section
+        last = own
+
+        # A later molecule's pull is only taken if this one then uses every stick.
+        in_use += sum(1 if verb == "Add" else -1 for verb, _ in steps)
+        for verb, first in steps:
+            is_early = first > own and verb == "Pull" and in_use == max_sticks
+            assert first == own or is_early, section
 
 
 def check_heading(card, title, balls, sticks_at_start, sticks_at_end):
-    """The heading has to list just the parts that a pupil will need."""
+    """The heading has to list just the balls, and the sticks at the start and the end."""
     shown_title, parts = card.split("\n\n")[:2]
     assert shown_title.split() == title.split(), card
     balls_line, sticks_line = parts.split("\n")
@@ -115,14 +146,13 @@ def follow(start, target, *options):
     return moves, "No card can take fewer moves." in card
 
 
-def follow_card(card, start, target, holes):
+def follow_card(card, start, target, holes, max_sticks=None):
     """Returns the moves of the new card and the old, and the most of each part that's in use."""
-    balls, sticks = read_model(card, "label the balls:", start)
+    balls, sticks, _ = read_model(card, "label the balls:", start)
     used = Counter(ball for stick in sticks.elements() for ball in stick)
     most_sticks = in_use = sticks_at_start = sticks.total()
-    steps = re.findall(rf"(\d+)\. (Pull|Add) a stick between ({LABEL}) and ({LABEL})\.", card)
+    steps = re.findall(STEP, card)
     assert [int(step[0]) for step in steps] == list(range(1, len(steps) + 1)), card
-    assert not re.search(r"\. Add .*\n.*\. Pull ", card), card
     for _, verb, a, b in steps:
         change = 1 if verb == "Add" else -1
         sticks[frozenset((a, b))] += change
@@ -133,7 +163,9 @@ def follow_card(card, start, target, holes):
             used[ball] += change
             assert ball in balls and used[ball] <= holes[element(ball)], card
 
-    assert (balls, +sticks) == read_model(card, "You now have:", target), card
+    final_balls, final_sticks, molecules = read_model(card, "You now have:", target)
+    assert (balls, +sticks) == (final_balls, final_sticks), card
+    check_order(card, molecules, sticks_at_start, max_sticks)
     check_heading(card, f"{start} -> {target}", balls, sticks_at_start, sticks.total())
 
     moves, saved, old = re.search(
@@ -154,9 +186,10 @@ def follow_booklet(lessons, holes, *options):
 
     pages, summary = card_for(*options, "--booklet", "kit.txt").split("Lessons: ")
     cards = re.split(r"Lesson \d+: Any\n\n", pages)[1:]
+    max_sticks = int(summary.split()[-2])
     moves, old_moves, box = 0, 0, Counter()
     for card, (start, target) in zip(cards, lessons, strict=True):
-        new, old, used = follow_card(card[:-1], start, target, HOLES | holes)
+        new, old, used = follow_card(card[:-1], start, target, HOLES | holes, max_sticks)
         moves, old_moves, box = moves + new, old_moves + old, box | used
 
     stopped = [str(n) for n, card in enumerate(cards, 1) if "stopped early" in card]
@@ -164,7 +197,7 @@ def follow_booklet(lessons, holes, *options):
     assert summary.splitlines() == [
         str(len(lessons)),
         f"Moves: {moves}, against {old_moves} on the old cards.",
-        "Stopped early: " + ", ".join(stopped),
+        *(["Stopped early: " + ", ".join(stopped)] if stopped else []),
         "Smallest box: " + ", ".join(f"{box[part]} {part}" for part in parts),
     ], summary
 
@@ -186,6 +219,12 @@ assert follow("99999 [C] + [C]", "50000 [C][C]", "--effort", "1000000000") == (5
 
 follow_booklet(CLASSROOM + TOO_LARGE[:1], {"H": 2, "N": 3, "O": 3})
 follow_booklet(OWN_KIT, {"Al": 4, "Fe": 3, "H": 2, "O": 3})
+
+for lesson in SHORT_OF_STICKS:
+    follow(*lesson)
+    follow_booklet([lesson], {"H": 1})
+
+follow_booklet(SHORT_OF_STICKS[:3], {"H": 1})
 
 # The program lists its names when it's given one that it doesn't know.
 known = rebuild("unobtainium", "water").stderr.split("or one of: ")[1].strip().split(", ")

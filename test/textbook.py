@@ -54,6 +54,10 @@ _STEARATE = "O-C(=O)" + "-CH2" * 16 + "-CH3"
 
 SMILES = {
     "[C]": "C",
+    "[H]": "H",
+    "[N]": "N",
+    "[O]": "O",
+    "[Cl]": "Cl",
     "[Al]": "Al",
     "[Fe]": "Fe",
     "C#O": "CH#O",
@@ -65,7 +69,9 @@ SMILES = {
     "[C][C]": "C-C",
     "[Na]": "Na",
     "[Na]O": "Na-OH",
+    "[Na]Cl": "Na-Cl",
     "[Mg]": "Mg",
+    "[Mg]=O": "Mg=O",
     "[K]I": "K-I",
     "[K]Br": "K-Br",
     "[Ca]=O": "Ca=O",
