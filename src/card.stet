@@ -20,7 +20,7 @@ pub spec fn holes_after(start: [Stick], moves: [Move], ball: Int) -> Int {
   holes_used(start, ball) + moves.sum(move => holes_taken(move, ball))
 }
 
-spec fn holes_taken(move: Move, ball: Int) -> Int {
+pub spec fn holes_taken(move: Move, ball: Int) -> Int {
   match move {
     :pull(stick) => if stick.low == ball or stick.high == ball { -1 } else { 0 }
     :add(stick) => if stick.low == ball or stick.high == ball { 1 } else { 0 }
@@ -36,7 +36,7 @@ pub type Card {
   pub readonly start: Model,
   pub readonly target: Model,
   pub readonly matching: Matching,
-  pub readonly moves: List<Move>,
+  pub readonly moves: List<Move>,  // steps.stet puts them in the order that they're made in
 }
   // Every ball stands for an atom of its own element.
   claim @matching.fits(@start, @target)
@@ -46,21 +46,9 @@ pub type Card {
     sticks_after(@start.sticks, @moves, stick) == @matching.wanted_sticks(@target).count_of(stick)
   }
 
-  // No step pulls a stick that isn't there, or needs a hole that a ball doesn't have.
-  claim every done in 0..=@moves.size {
-    every stick: Stick { sticks_after(@start.sticks, @moves[..done], stick) >= 0 }
-  }
-
-  claim every done in 0..=@moves.size {
-    every ball in 0..@start.balls.size {
-      holes_after(@start.sticks, @moves[..done], ball) <= @start.holes.in_ball(@start.balls[ball])
-    }
-  }
-
-  // No step has more sticks in use than the start or the target has.
   claim in_use_after(@start.sticks, @moves) == @target.sticks.size
-  claim every done in 0..=@moves.size {
-    in_use_after(@start.sticks, @moves[..done]) <= max(@start.sticks.size, @target.sticks.size)
+  claim every ball in 0..@start.balls.size {
+    holes_after(@start.sticks, @moves, ball) <= @start.holes.in_ball(@start.balls[ball])
   }
 
   // No move is undone by another, so a card is as short as its matching allows.
@@ -78,27 +66,14 @@ pub fn Card.new(start: Model, target: Model, matching: Matching) -> Card {
   Card { start, target, matching, moves }
 }
 
-// Every pull comes before any add, so a ball never holds more than it starts or ends with.
 fn moves_between(have: [Stick], want: [Stick]) -> List<Move> {
   claim every stick: Stick { sticks_after(have, result, stick) == want.count_of(stick) }
   claim every stick: Stick {
     result.count_of(:pull(stick)) == 0 or result.count_of(:add(stick)) == 0
   }
 
-  claim every done in 0..=result.size {
-    every stick: Stick { sticks_after(have, result[..done], stick) >= 0 }
-  }
-
-  claim every done in 0..=result.size {
-    every ball: Int {
-      holes_after(have, result[..done], ball) <= max(holes_used(have, ball), holes_used(want, ball))
-    }
-  }
-
+  claim every ball: Int { holes_after(have, result, ball) == holes_used(want, ball) }
   claim in_use_after(have, result) == want.size
-  claim every done in 0..=result.size {
-    in_use_after(have, result[..done]) <= max(have.size, want.size)
-  }
 
   pulls = surplus(have, want)
   adds = surplus(want, have)
@@ -120,13 +95,6 @@ fn moves_between(have: [Stick], want: [Stick]) -> List<Move> {
     invariant every ball: Int {
       holes_after(have, moves, ball)
         == holes_used(have, ball) - holes_used(pulls, ball) + holes_used(adds[..at], ball)
-    }
-
-    invariant every done in 0..=moves.size {
-      every ball: Int {
-        holes_after(have, moves[..done], ball)
-          <= max(holes_used(have, ball), holes_used(want, ball))
-      }
     }
 
     invariant in_use_after(have, moves) == have.size - pulls.size + at

@@ -13,6 +13,7 @@ import ./old_module { DifferentParts, WrongMatching, WrongPartsCheck }
 import ./refusals { describe, explain_smiles, is_allowed }
 import ./sheet { Sheet }
 import ./side { Side }
+import ./steps
 import ./stock { Stock }
 import ./summary { Outcome }
 
@@ -136,9 +137,24 @@ fn print_booklet(book: Booklet, effort: Effort) {
   }
 
   // Every card can be followed to its end with only my box, and my balls' holes.
-  claim before Sheet.of(_, _, lesson, _) {
+  claim before Sheet.of(_, to, lesson, max_sticks) {
     lesson.card.start.holes == book.holes
-      and if book.box is some(box) { box.lasts(lesson.card) } else { true }
+      and if book.box is some(box) {
+        box.lasts(lesson.card, steps.in_order(lesson.card, to, max_sticks))
+      } else {
+        true
+      }
+  }
+
+  // The smallest box lasts through every card, and a box that lasts through one fits its lesson.
+  claim before Sheet.of(from, to, lesson, max_sticks) {
+    max_sticks == book.smallest_box().sticks and every box: Stock {
+      if box.lasts(lesson.card, steps.in_order(lesson.card, to, max_sticks)) {
+        box.fits(from.model, to.model)
+      } else {
+        not box.covers(book.smallest_box())
+      }
+    }
   }
 
   claim before Lesson.plan(_, _, max_work) { max_work == effort * work_per_effort }
@@ -156,7 +172,7 @@ fn print_booklet(book: Booklet, effort: Effort) {
 
   // A box fits every lesson just if it has all the parts of the smallest box.
   claim before Stock.listing(listed) {
-    every box: Stock {
+    listed == book.smallest_box() and every box: Stock {
       box.covers(listed) == every entry in book.entries {
         box.fits(entry.start(book.holes).model, entry.target(book.holes).model)
       }
@@ -175,10 +191,16 @@ fn print_booklet(book: Booklet, effort: Effort) {
       fail Failure { ..e, messages: e.messages.map(each => booklet.about_line(entry.line, each)) }
     }
 
+    prove smallest.covers(smallest) and smallest.fits(start.model, target.model)
+    spec ordered = steps.in_order(lesson.card, target, smallest.sticks)
     prove every box: Stock {
-      box.lasts(lesson.card) == box.fits(start.model, target.model)
+      if box.lasts(lesson.card, ordered) { box.fits(start.model, target.model) }
     } by {
-      stock.a_box_lasts_just_if_it_fits(box, lesson.card)
+      stock.a_box_only_lasts_if_it_fits(box, lesson.card, ordered)
+    }
+
+    prove every box: Stock {
+      if box.covers(smallest) { box.lasts(lesson.card, ordered) }
     }
 
     page = Sheet.of(start, target, lesson, max_sticks: smallest.sticks)

@@ -94,6 +94,9 @@ spec fn states_counts(line: [u8], moves: Int, old_moves: Int) -> Bool {
 
 pub fn Sheet.of(start: Side, target: Side, lesson: Lesson, max_sticks: Size?) -> Sheet {
   proved require lesson.card.start == start.model and lesson.card.target == target.model
+  proved require if max_sticks is some(limit) {
+    start.model.sticks.size <= limit and target.model.sticks.size <= limit
+  }
 
   claim lists(result.start, start, start_names(lesson.card))
   claim lists(result.finish, target, finish_names(lesson.card))

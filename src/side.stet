@@ -45,6 +45,15 @@ pub type Side {
   }
   claim every molecule in @molecules { molecule.is_within(@model.balls.size) }
 
+  // Each ball is in just one molecule, and no stick joins two of them.
+  claim @molecule_of.size == @model.balls.size
+  claim every at in @molecule_of { at < @molecules.size }
+  claim every at, molecule in @molecules {
+    every ball, its in @molecule_of { (its == at) == (molecule.first <= ball < molecule.end) }
+  }
+
+  claim every stick in @model.sticks { @molecule_of[stick.low] == @molecule_of[stick.high] }
+
   // The card shows the molecules' bonds and is planned from the model's sticks, so they must agree.
   claim every stick: Stick {
     sticks_in(@molecules, stick) == @model.sticks.count_of(stick)

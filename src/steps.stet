@@ -1,33 +1,194 @@
 // Puts a card's moves in the order that a pupil makes them, which is one molecule after another.
-import ./card { Card, Move }
-import ./side { Side }
+part proofs/steps
+
+import ./card { Card, Move, holes_after, holes_taken, in_use_after, sticks_after }
+import ./kit { Stick }
+import ./side { Molecule, Side }
 
 // A move, and the position in the target of the molecule that it's listed under.
 pub data Step { molecule: Size, move: Move }
 
+pub spec fn moves_of(steps: [Step]) -> [Move] { steps.map(step => step.move) }
+
+// The molecule of the target that a ball ends up in.
+pub spec fn home(card: Card, target: Side, ball: Int) -> Int {
+  atom = card.matching.atom_of.get(ball) else return -1
+  target.molecule_of.get(atom) else -1
+}
+
+// Whether it's under the first molecule that it touches. If `may_be_early`, a pull may be sooner.
+spec fn is_placed(step: Step, card: Card, target: Side, may_be_early: Bool) -> Bool {
+  low = home(card, target, step.move.stick().low)
+  high = home(card, target, step.move.stick().high)
+  if step.move is :add(_) { return step.molecule == low and step.molecule == high }
+  if may_be_early { step.molecule <= min(low, high) } else { step.molecule == min(low, high) }
+}
+
+// The molecules are in the target's order, and each one's pulls come before its adds.
+spec fn is_ranked(steps: [Step]) -> Bool {
+  every later in 0..steps.size {
+    every earlier in 0..later {
+      steps[earlier].molecule < steps[later].molecule
+        or (steps[earlier].molecule == steps[later].molecule
+          and (steps[earlier].move is :pull(_) or steps[later].move is :add(_)))
+    }
+  }
+}
+
+spec fn touches(stick: Stick, card: Card, molecule: Molecule) -> Bool {
+  any ball in [stick.low, stick.high] {
+    card.matching.atom_of.get(ball) is some(atom) and molecule.first <= atom < molecule.end
+  }
+}
+
+// Whether two balls have just the target's sticks after `done` steps, and no later step moves one.
+spec fn is_final(stick: Stick, card: Card, steps: [Step], done: Int) -> Bool {
+  0 <= done <= steps.size
+    and sticks_after(card.start.sticks, moves_of(steps[..done]), stick)
+      == card.matching.wanted_sticks(card.target).count_of(stick)
+    and every later in steps[done..] { later.move.stick() != stick }
+}
+
 // With `max_sticks`, a molecule that would run out of sticks also takes pulls from later ones.
 pub fn in_order(card: Card, target: Side, max_sticks: Size?) -> List<Step> {
   proved require card.target == target.model
+  proved require if max_sticks is some(limit) {
+    card.start.sticks.size <= limit and card.target.sticks.size <= limit
+  }
+
+  claim is_permutation(moves_of(result), card.moves)
+  claim is_ranked(result)
+  claim every step in result { is_placed(step, card, target, max_sticks is not none) }
+
+  // Once a molecule's steps are done, it has exactly its bonds, and no later step touches its
+  // balls.
+  claim every done in 0..=result.size {
+    every at, molecule in target.molecules {
+      every stick: Stick {
+        if (done == result.size or result[done].molecule > at) and touches(stick, card, molecule) {
+          is_final(stick, card, result, done)
+        }
+      }
+    }
+  } by {
+    a_molecule_is_finished(result, card, target, done, at, stick)
+  }
+
+  // No step pulls a stick that isn't there, or needs a hole that a ball doesn't have.
+  claim every done in 0..=result.size {
+    every stick: Stick {
+      sticks_after(card.start.sticks, moves_of(result[..done]), stick) >= 0
+    }
+  } by {
+    pulled_sticks_are_there(result, card, done, stick)
+  }
+
+  claim every done in 0..=result.size {
+    every ball, element in card.start.balls {
+      holes_after(card.start.sticks, moves_of(result[..done]), ball)
+        <= card.start.holes.in_ball(element)
+    }
+  } by {
+    holes_last(result, card, target, done, ball)
+  }
+
+  // No step has more sticks in use than the limit.
+  claim if max_sticks is some(limit) {
+    every done in 0..=result.size {
+      in_use_after(card.start.sticks, moves_of(result[..done])) <= limit
+    }
+  }
 
   molecule_of = card.matching.atom_of.map(atom => target.molecule_of[atom])
-  steps = ranked(card.moves.map(move => Step { molecule: first_touched(move, molecule_of), move }))
+  prove every ball, molecule in molecule_of { molecule == home(card, target, ball) }
+  prove every move in card.moves {
+    if move is :add(stick) {
+      home(card, target, stick.low) == home(card, target, stick.high)
+    }
+  } by {
+    if move is :add(stick) { an_add_is_within_a_molecule(card, target, stick) }
+  }
+
+  placed = card.moves.map(move => Step { molecule: first_touched(move, molecule_of), move })
+  prove moves_of(placed) == card.moves
+  prove every step in placed { is_placed(step, card, target, false) }
+  steps = ranked(placed)
+  prove is_permutation(moves_of(steps), card.moves)
+  prove every step in steps { is_placed(step, card, target, false) }
   limit = max_sticks else return steps
-  with_early_pulls(steps, limit - card.start.sticks.size)
+
+  proof in_use_is_taken(card.start.sticks, steps)
+  early = with_early_pulls(steps, limit - card.start.sticks.size)
+  prove every done in 0..=early.size {
+    in_use_after(card.start.sticks, moves_of(early[..done])) <= limit
+  } by {
+    in_use_is_taken(card.start.sticks, early[..done])
+  }
+
+  early
+}
+
+spec fn sticks_taken(steps: [Step]) -> Int {
+  steps.count(step => step.move is :add(_)) - steps.count(step => step.move is :pull(_))
+}
+
+spec fn is_no_later(step: Step, steps: [Step]) -> Bool {
+  if step.move is :add(_) { return steps.has(step) }
+  any was in steps { step.move == was.move and step.molecule <= was.molecule }
 }
 
 // The first adds use the spare sticks. Each one after those needs the stick of one more pull, so
 // that pull can't wait for a later molecule than the add's.
 fn with_early_pulls(steps: [Step], spare: Int) -> List<Step> {
+  proved require is_ranked(steps) and spare >= 0 and sticks_taken(steps) <= spare
+  claim is_permutation(moves_of(result), moves_of(steps))
+  claim is_ranked(result)
+  claim every step in result { is_no_later(step, steps) }
+  claim every done in 0..=result.size { sticks_taken(result[..done]) <= spare }
+
   adds = steps.filter(step => step.move is :add(_))
   var pulls = steps.filter(step => step.move is :pull(_))
+  spec late = pulls
   for at, edit pull in pulls {
+    invariant pulls.size == late.size
+    invariant every k in at..pulls.size { pulls[k] == late[k] }
+    invariant every k in 0..at {
+      pulls[k].move == late[k].move
+        and pulls[k].molecule <= late[k].molecule
+        and (spare + k >= adds.size or pulls[k].molecule <= adds[spare + k].molecule)
+    }
+
     if adds.get(spare + at) is some(add) { pull.molecule = min(pull.molecule, add.molecule) }
   }
 
-  ranked(pulls + adds)
+  prove is_permutation(late + adds, steps)
+  prove moves_of(pulls + adds) == moves_of(late + adds)
+  proof permutation_map(late + adds, steps, step => step.move)
+  prove is_ranked(adds)
+  prove every step in pulls { step.move is :pull(_) }
+  prove every step in adds { step.move is :add(_) }
+  prove adds.size <= pulls.size + spare
+  prove every k in 0..adds.size - spare { pulls[k].molecule <= adds[spare + k].molecule }
+  prove every k, step in pulls { steps.has(late[k]) and is_no_later(step, steps) }
+  prove every step in adds { is_no_later(step, steps) }
+  prove every step in pulls + adds { is_no_later(step, steps) }
+  prove every molecule: Int { sticks_taken_by(pulls + adds, molecule) <= spare } by {
+    each_add_has_a_stick(pulls, adds, spare, molecule)
+  }
+
+  early = ranked(pulls + adds)
+  prove every molecule: Int { sticks_taken_by(early, molecule) <= spare }
+  prove every done in 0..=early.size { sticks_taken(early[..done]) <= spare } by {
+    sticks_last(early, spare, done)
+  }
+
+  early
 }
 
 fn ranked(take steps: List<Step>) -> List<Step> {
+  claim is_permutation(result, old steps) and is_ranked(result)
+  claim is_permutation(moves_of(result), moves_of(old steps))
+
   steps.sort_by_int(step => step.rank())
   steps
 }

@@ -1,6 +1,7 @@
 // Counts balls and sticks: those that a box has, and those that a lesson needs.
 import ./card { Card, in_use_after }
 import ./kit { Element, Model, element_count }
+import ./steps { Step, moves_of }
 
 pub type Stock { balls: [Size; element_count], pub sticks: Size }
 
@@ -21,23 +22,24 @@ pub spec fn Stock.fits(self, start: Model, target: Model) -> Bool {
     and every element: Element { start.balls.count_of(element) <= @balls_of(element) }
 }
 
-// Whether a pupil who has only these parts gets to the end of the card.
-pub spec fn Stock.lasts(self, card: Card) -> Bool {
+// Whether a pupil who has only these parts gets to the end of the card's steps.
+pub spec fn Stock.lasts(self, card: Card, steps: [Step]) -> Bool {
   (every element: Element { card.start.balls.count_of(element) <= @balls_of(element) })
-    and every done in 0..=card.moves.size {
-      in_use_after(card.start.sticks, card.moves[..done]) <= @sticks
+    and every done in 0..=steps.size {
+      in_use_after(card.start.sticks, moves_of(steps[..done])) <= @sticks
     }
 }
 
-// So a box can be judged before there's a card.
-pub proof fn a_box_lasts_just_if_it_fits(box: Stock, card: Card) {
-  claim box.lasts(card) == box.fits(card.start, card.target)
+// So no order of the steps would do with a smaller box.
+pub proof fn a_box_only_lasts_if_it_fits(box: Stock, card: Card, steps: [Step]) {
+  require is_permutation(moves_of(steps), card.moves)
+  claim if box.lasts(card, steps) { box.fits(card.start, card.target) }
 
   // The start's sticks are all in use before the first move.
-  prove in_use_after(card.start.sticks, card.moves[..0]) == card.start.sticks.size
+  prove in_use_after(card.start.sticks, moves_of(steps[..0])) == card.start.sticks.size
 
   // So are the target's after the last.
-  prove in_use_after(card.start.sticks, card.moves[..card.moves.size]) == card.target.sticks.size
+  prove in_use_after(card.start.sticks, moves_of(steps[..steps.size])) == card.target.sticks.size
 }
 
 // The two models must have the same balls. The sticks of the larger model are enough for any card,

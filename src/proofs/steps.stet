@@ -1,0 +1,126 @@
+// Why a card can be followed in the order of its steps.
+part of steps
+
+// The sticks that the molecules up to `molecule` take, less those that they free.
+spec fn sticks_taken_by(steps: [Step], molecule: Int) -> Int {
+  steps.count(step => step.move is :add(_) and step.molecule <= molecule)
+    - steps.count(step => step.move is :pull(_) and step.molecule <= molecule)
+}
+
+proof fn each_add_has_a_stick(pulls: [Step], adds: [Step], spare: Int, molecule: Int) {
+  require every step in pulls { step.move is :pull(_) }
+  require every step in adds { step.move is :add(_) }
+  require is_ranked(adds), spare >= 0, adds.size <= pulls.size + spare
+  require every at in 0..adds.size - spare { pulls[at].molecule <= adds[spare + at].molecule }
+  claim sticks_taken_by(pulls + adds, molecule) <= spare
+
+  // The adds up to this molecule are the first few, and each beyond the spares has its own pull.
+  spec due = adds.find_where(step => step.molecule > molecule) else adds.size
+  prove adds == adds[..due] + adds[due..]
+  prove every step in adds[due..] { step.molecule > molecule }
+  prove sticks_taken_by(adds, molecule) == due
+  if due > spare {
+    prove pulls == pulls[..due - spare] + pulls[due - spare..]
+    prove every step in pulls[..due - spare] { step.molecule <= molecule }
+    prove sticks_taken_by(pulls, molecule) <= spare - due
+  }
+}
+
+// A molecule's pulls come first, so it has the most sticks in use at its start or its end.
+proof fn sticks_last(steps: [Step], spare: Int, done: Int) {
+  require is_ranked(steps), spare >= 0, 0 <= done <= steps.size
+  require every molecule: Int { sticks_taken_by(steps, molecule) <= spare }
+  claim sticks_taken(steps[..done]) <= spare
+
+  if done == 0 { return }
+  sticks_last(steps, spare, done - 1)
+  spec step = steps[done - 1]
+  prove steps[..done] == steps[..done - 1] + [step]
+  if step.move is :add(_) {
+    prove steps == steps[..done] + steps[done..]
+    prove every earlier in steps[..done] { earlier.molecule <= step.molecule }
+    prove sticks_taken_by(steps[..done], step.molecule) == sticks_taken(steps[..done])
+    prove every later in steps[done..] { later.move is :add(_) or later.molecule > step.molecule }
+    prove sticks_taken_by(steps[done..], step.molecule) >= 0
+    prove sticks_taken_by(steps, step.molecule) <= spare
+  }
+}
+
+proof fn in_use_is_taken(start: [Stick], steps: [Step]) {
+  claim in_use_after(start, moves_of(steps)) == start.size + sticks_taken(steps)
+}
+
+// The target has the stick, so both of its balls are in one molecule.
+proof fn an_add_is_within_a_molecule(card: Card, target: Side, stick: Stick) {
+  require card.target == target.model, card.moves.has(:add(stick))
+  claim stick.high < card.start.balls.size
+  claim home(card, target, stick.low) == home(card, target, stick.high)
+
+  spec wanted = card.matching.wanted_sticks(card.target)
+  prove card.moves.count_of(:add(stick)) > 0 and card.moves.count_of(:pull(stick)) == 0
+  prove sticks_after(card.start.sticks, card.moves, stick) > 0
+  prove wanted.has(stick)
+}
+
+spec fn is_order_of(steps: [Step], card: Card, target: Side) -> Bool {
+  card.target == target.model
+    and is_permutation(moves_of(steps), card.moves)
+    and is_ranked(steps)
+    and every step in steps { is_placed(step, card, target, true) }
+}
+
+// The card never pulls more of a stick than the start has, so any order would do.
+proof fn pulled_sticks_are_there(steps: [Step], card: Card, done: Int, stick: Stick) {
+  require is_permutation(moves_of(steps), card.moves), 0 <= done <= steps.size
+  claim sticks_after(card.start.sticks, moves_of(steps[..done]), stick) >= 0
+
+  prove moves_of(steps) == moves_of(steps[..done]) + moves_of(steps[done..])
+  prove sticks_after(card.start.sticks, card.moves, stick) >= 0
+  prove card.moves.count_of(:pull(stick)) <= card.start.sticks.count_of(stick)
+  prove moves_of(steps).count_of(:pull(stick)) == card.moves.count_of(:pull(stick))
+}
+
+// A ball's pulls all come before its adds, so it never holds more than it starts or ends with.
+proof fn holes_last(steps: [Step], card: Card, target: Side, done: Int, ball: Int) {
+  require is_order_of(steps, card, target), 0 <= done <= steps.size
+  require 0 <= ball < card.start.balls.size
+  claim holes_after(card.start.sticks, moves_of(steps[..done]), ball)
+    <= card.start.holes.in_ball(card.start.balls[ball])
+
+  spec made = moves_of(steps[..done])
+  spec left = moves_of(steps[done..])
+  prove moves_of(steps) == made + left
+  prove holes_after(card.start.sticks, made + left, ball)
+    == holes_after(card.start.sticks, card.moves, ball)
+  if made.find_where(move => holes_taken(move, ball) > 0) is some(at) {
+    prove steps[at].move is :add(_) and steps[at].molecule == home(card, target, ball)
+    prove every later in done..steps.size { holes_taken(steps[later].move, ball) >= 0 }
+    prove every move in left { holes_taken(move, ball) >= 0 }
+    prove left.sum(move => holes_taken(move, ball)) >= 0
+  } else {
+    prove made.sum(move => holes_taken(move, ball)) <= 0
+  }
+}
+
+proof fn a_molecule_is_finished(
+  steps: [Step],
+  card: Card,
+  target: Side,
+  done: Int,
+  at: Int,
+  stick: Stick,
+) {
+  require is_order_of(steps, card, target), 0 <= done <= steps.size, 0 <= at < target.molecules.size
+  require done == steps.size or steps[done].molecule > at
+  require touches(stick, card, target.molecules[at])
+  claim is_final(stick, card, steps, done)
+
+  prove home(card, target, stick.low) == at or home(card, target, stick.high) == at
+  prove every later in done..steps.size { steps[later].move.stick() != stick }
+
+  spec left = moves_of(steps[done..])
+  prove moves_of(steps) == moves_of(steps[..done]) + left
+  prove left.count_of(:add(stick)) == 0 and left.count_of(:pull(stick)) == 0
+  prove sticks_after(card.start.sticks, moves_of(steps), stick)
+    == sticks_after(card.start.sticks, card.moves, stick)
+}
