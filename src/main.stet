@@ -182,6 +182,10 @@ fn print_booklet(book: Booklet, effort: Effort) {
   // No lesson is found to have different balls once the printing has begun.
   claim if fails Failure { trouble, .. } { trouble == :no_card }
 
+  // It only breaks off after a wrong answer or a failed write, and then has no summary.
+  claim fails == (Lesson.plan failed _ or io.write_stdout failed _)
+  claim before summary.text(_, _) { not Lesson.plan failed _ and not io.write_stdout failed _ }
+
   smallest = book.smallest_box()
   var outcomes = List<Outcome>()
   for at, entry in book.entries {
