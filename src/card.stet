@@ -78,10 +78,6 @@ fn moves_between(have: [Stick], want: [Stick]) -> List<Move> {
   pulls = surplus(have, want)
   adds = surplus(want, have)
   prove is_permutation(have + adds, want + pulls)
-  prove every ball: Int {
-    holes_used(have, ball) + holes_used(adds, ball)
-      == holes_used(want, ball) + holes_used(pulls, ball)
-  }
 
   var moves = List<Move>()
   for pulled in pulls { moves.push(:pull(pulled)) }

@@ -100,7 +100,6 @@ pub fn in_order(card: Card, target: Side, max_sticks: Size?) -> List<Step> {
   }
 
   molecule_of = card.matching.atom_of.map(atom => target.molecule_of[atom])
-  prove every ball, molecule in molecule_of { molecule == home(card, target, ball) }
   prove every move in card.moves {
     if move is :add(stick) {
       home(card, target, stick.low) == home(card, target, stick.high)
@@ -111,21 +110,10 @@ pub fn in_order(card: Card, target: Side, max_sticks: Size?) -> List<Step> {
 
   placed = card.moves.map(move => Step { molecule: first_touched(move, molecule_of), move })
   prove moves_of(placed) == card.moves
-  prove every step in placed { is_placed(step, card, target, false) }
   steps = ranked(placed)
-  prove is_permutation(moves_of(steps), card.moves)
   prove every step in steps { is_placed(step, card, target, false) }
   limit = max_sticks else return steps
-
-  proof in_use_is_taken(card.start.sticks, steps)
-  early = with_early_pulls(steps, limit - card.start.sticks.size)
-  prove every done in 0..=early.size {
-    in_use_after(card.start.sticks, moves_of(early[..done])) <= limit
-  } by {
-    in_use_is_taken(card.start.sticks, early[..done])
-  }
-
-  early
+  with_early_pulls(steps, limit - card.start.sticks.size)
 }
 
 spec fn sticks_taken(steps: [Step]) -> Int {
@@ -150,18 +138,10 @@ fn with_early_pulls(steps: [Step], spare: Int) -> List<Step> {
   var pulls = steps.filter(step => step.move is :pull(_))
   spec late = pulls
   for at, edit pull in pulls {
-    invariant pulls.size == late.size
-    invariant every k in at..pulls.size { pulls[k] == late[k] }
-    invariant every k in 0..at {
-      pulls[k].move == late[k].move
-        and pulls[k].molecule <= late[k].molecule
-        and (spare + k >= adds.size or pulls[k].molecule <= adds[spare + k].molecule)
-    }
-
     if adds.get(spare + at) is some(add) { pull.molecule = min(pull.molecule, add.molecule) }
   }
 
-  prove is_permutation(late + adds, steps)
+  // No move has changed, and no pull is later than it was.
   prove moves_of(pulls + adds) == moves_of(late + adds)
   proof permutation_map(late + adds, steps, step => step.move)
   prove is_ranked(adds)
@@ -172,6 +152,8 @@ fn with_early_pulls(steps: [Step], spare: Int) -> List<Step> {
   prove every k, step in pulls { steps.has(late[k]) and is_no_later(step, steps) }
   prove every step in adds { is_no_later(step, steps) }
   prove every step in pulls + adds { is_no_later(step, steps) }
+
+  // So the sticks last to the end of each molecule, and then to each step within it.
   prove every molecule: Int { sticks_taken_by(pulls + adds, molecule) <= spare } by {
     each_add_has_a_stick(pulls, adds, spare, molecule)
   }

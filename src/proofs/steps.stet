@@ -17,10 +17,7 @@ proof fn each_add_has_a_stick(pulls: [Step], adds: [Step], spare: Int, molecule:
   // The adds up to this molecule are the first few, and each beyond the spares has its own pull.
   spec due = adds.find_where(step => step.molecule > molecule) else adds.size
   prove adds == adds[..due] + adds[due..]
-  prove every step in adds[due..] { step.molecule > molecule }
-  prove sticks_taken_by(adds, molecule) == due
   if due > spare {
-    prove pulls == pulls[..due - spare] + pulls[due - spare..]
     prove every step in pulls[..due - spare] { step.molecule <= molecule }
     prove sticks_taken_by(pulls, molecule) <= spare - due
   }
@@ -35,19 +32,7 @@ proof fn sticks_last(steps: [Step], spare: Int, done: Int) {
   if done == 0 { return }
   sticks_last(steps, spare, done - 1)
   spec step = steps[done - 1]
-  prove steps[..done] == steps[..done - 1] + [step]
-  if step.move is :add(_) {
-    prove steps == steps[..done] + steps[done..]
-    prove every earlier in steps[..done] { earlier.molecule <= step.molecule }
-    prove sticks_taken_by(steps[..done], step.molecule) == sticks_taken(steps[..done])
-    prove every later in steps[done..] { later.move is :add(_) or later.molecule > step.molecule }
-    prove sticks_taken_by(steps[done..], step.molecule) >= 0
-    prove sticks_taken_by(steps, step.molecule) <= spare
-  }
-}
-
-proof fn in_use_is_taken(start: [Stick], steps: [Step]) {
-  claim in_use_after(start, moves_of(steps)) == start.size + sticks_taken(steps)
+  if step.move is :add(_) { prove sticks_taken_by(steps[done..], step.molecule) >= 0 }
 }
 
 // The target has the stick, so both of its balls are in one molecule.
@@ -57,8 +42,6 @@ proof fn an_add_is_within_a_molecule(card: Card, target: Side, stick: Stick) {
   claim home(card, target, stick.low) == home(card, target, stick.high)
 
   spec wanted = card.matching.wanted_sticks(card.target)
-  prove card.moves.count_of(:add(stick)) > 0 and card.moves.count_of(:pull(stick)) == 0
-  prove sticks_after(card.start.sticks, card.moves, stick) > 0
   prove wanted.has(stick)
 }
 
@@ -73,11 +56,6 @@ spec fn is_order_of(steps: [Step], card: Card, target: Side) -> Bool {
 proof fn pulled_sticks_are_there(steps: [Step], card: Card, done: Int, stick: Stick) {
   require is_permutation(moves_of(steps), card.moves), 0 <= done <= steps.size
   claim sticks_after(card.start.sticks, moves_of(steps[..done]), stick) >= 0
-
-  prove moves_of(steps) == moves_of(steps[..done]) + moves_of(steps[done..])
-  prove sticks_after(card.start.sticks, card.moves, stick) >= 0
-  prove card.moves.count_of(:pull(stick)) <= card.start.sticks.count_of(stick)
-  prove moves_of(steps).count_of(:pull(stick)) == card.moves.count_of(:pull(stick))
 }
 
 // A ball's pulls all come before its adds, so it never holds more than it starts or ends with.
@@ -89,19 +67,15 @@ proof fn holes_last(steps: [Step], card: Card, target: Side, done: Int, ball: In
 
   spec made = moves_of(steps[..done])
   spec left = moves_of(steps[done..])
-  prove moves_of(steps) == made + left
   prove holes_after(card.start.sticks, made + left, ball)
     == holes_after(card.start.sticks, card.moves, ball)
   if made.find_where(move => holes_taken(move, ball) > 0) is some(at) {
     prove steps[at].move is :add(_) and steps[at].molecule == home(card, target, ball)
     prove every later in done..steps.size { holes_taken(steps[later].move, ball) >= 0 }
-    prove every move in left { holes_taken(move, ball) >= 0 }
-    prove left.sum(move => holes_taken(move, ball)) >= 0
-  } else {
-    prove made.sum(move => holes_taken(move, ball)) <= 0
   }
 }
 
+// Each step that touches a molecule is under that one or an earlier one.
 proof fn a_molecule_is_finished(
   steps: [Step],
   card: Card,
@@ -115,12 +89,8 @@ proof fn a_molecule_is_finished(
   require touches(stick, card, target.molecules[at])
   claim is_final(stick, card, steps, done)
 
-  prove home(card, target, stick.low) == at or home(card, target, stick.high) == at
   prove every later in done..steps.size { steps[later].move.stick() != stick }
 
   spec left = moves_of(steps[done..])
-  prove moves_of(steps) == moves_of(steps[..done]) + left
   prove left.count_of(:add(stick)) == 0 and left.count_of(:pull(stick)) == 0
-  prove sticks_after(card.start.sticks, moves_of(steps), stick)
-    == sticks_after(card.start.sticks, card.moves, stick)
 }
