@@ -1,15 +1,16 @@
 # Notes
 
 ## Open questions about the spec
-- **What if a molecule needs a stick that only a later one frees?** `2 [H] + oxygen` to
-  `hydrogen + 2 [O]` starts with 2 sticks and ends with 1, but joining the hydrogens first takes 3.
-  In a booklet that could break rules 11 and 12, which outrank the order of the steps. So where the
-  smallest box would run out, a molecule also takes the next pulls of later molecules, as few as will
-  do. The other way is to keep the order and ask for a larger box, which refuses booklets that fit.
-- **Should a card's "Sticks:" line count such a stick?** It gives the sticks at the start and the end,
-  since the other lines were to stay as they are. A single card has no box, so it keeps the order, and
-  may need more sticks partway than that line says. So may a booklet's card, within the smallest box.
-  This only happens if some ball gains sticks and a ball of a later molecule loses some.
+- **What if a molecule needs a stick that only a later one frees?** `2 [H] + oxygen` to `hydrogen +
+  2 [O]` starts with 2 sticks and ends with 1, but joining the hydrogens first takes 3. In a booklet
+  that could break rules 11 and 12, which outrank the order of the steps. So where the smallest box
+  would run out, a molecule also takes the next pulls of later molecules, as few as will do. The
+  other way is to keep the order and ask for a larger box, which refuses booklets that fit.
+- **Should a card's "Sticks:" line count such a stick?** It gives the sticks at the start and the
+  end, since the other lines were to stay as they are. A single card has no box, so it keeps the
+  order, and may need more sticks partway than that line says. So may a booklet's card, within the
+  smallest box. This only happens if some ball gains sticks and a ball of a later molecule loses
+  some.
 
 ## Rules that must always hold
 1. If I follow a card, I end with exactly the target's bonds, and I'm never told to pull a stick

@@ -18,10 +18,12 @@ tmp/main.foreign beside the program.
       acetic acid (C2H4O2): C1-C2 C1-H1 C1-H2 C1-H3 C2=O1 C2-O2 O2-H4
       ethanol (C2H6O): C3-C4 C3-H5 C3-H6 C3-H7 C4-O3 C4-H8 C4-H9 O3-H10
 
-    Steps:
+    Steps for ethyl acetate:
       1. Pull a stick between C2 and O2.
       2. Pull a stick between O3 and H10.
       3. Add a stick between C2 and O3.
+
+    Steps for water:
       4. Add a stick between O2 and H10.
 
     You now have:
@@ -32,6 +34,9 @@ tmp/main.foreign beside the program.
     Moves: 4, which is 8 fewer than the old card's 12.
     No card can take fewer moves.
     This card is for rebuilding models. It doesn't show how a real reaction goes.
+
+The steps finish one molecule before they start the next. "Sticks:" counts those at the start and the
+end. If a molecule needs a stick that only a later one frees, a card can take more than that partway.
 
 ## Writing the two sides
 Put `+` between molecules, and a count before any of them. A molecule is a name from
@@ -84,6 +89,9 @@ The booklet ends with a summary, which also lists any lessons whose search stopp
     Moves: 16, against 20 on the old cards.
     Smallest box: 6 C, 12 H, 1 Fe, 6 O, 1 S, 24 sticks
 
+No card in a booklet takes more sticks than the smallest box has. A molecule that would run out also
+takes the next pulls of later molecules, as few as will do.
+
 The whole file is checked before anything is searched or printed. If it can't be read or has
 mistakes, each such line is reported, and the exit code is 2. Otherwise each lesson whose sides have
 different balls or that doesn't fit the box is reported, and the exit code is 1. After exit code 3,
@@ -119,6 +127,10 @@ The moves of every card, whether it's new, old or made of copies:
 - Making them gives exactly the target's bonds, and none pulls a stick that isn't there.
 - After every move, each ball has no more sticks than it has holes, by the program's table or the
   booklet's `holes`.
+- Putting them in order neither adds nor loses a move. The molecules come in the target's order, each
+  with its pulls before its adds. A step is under the first molecule that it touches, except that in
+  a booklet a pull may be under an earlier one.
+- Once a molecule's steps are done, it has exactly its bonds, and no later step touches its balls.
 - The new card has no more moves than the old one. That one is made from Python's own matching, and
   has no move that another undoes. The Python glue is sent every ball and stick of the two sides.
 
@@ -132,7 +144,8 @@ No side with more than 100000 balls is ever laid out, whatever its counts are.
 
 The printed card, up to the step that indents its title and molecules and breaks them into lines.
 That this step loses nothing is only tested.
-- It's for the two sides that were asked for, and its steps are those moves, numbered in order.
+- It's for the two sides that were asked for, and its steps are those moves, numbered in order. The
+  first step of each molecule, and no other, has a heading with that molecule's name.
 - Each ball's label has its element's symbol, and no two labels are alike.
 - It lists exactly the start's bonds, and under "You now have" exactly the target's, between the
   balls that the steps leave them on.
@@ -155,6 +168,8 @@ A booklet, from the holes, the box and the lessons as they were read:
 - At no step does a card need more balls or sticks than the box has, or more holes than your balls.
 - A box is enough for every card just if it has all the parts of the smallest box. So that one fits,
   and with a ball or a stick fewer it doesn't. Writing it out is only tested.
+- The printing only breaks off if planning a lesson or a write fails. No summary is then made, and
+  the exit code is 3.
 
 ## What's checked on every run
 - Python's parts check gives the right answer, and its matching pairs each ball with one atom of its
@@ -171,17 +186,20 @@ It's proved that no card can be made without these checks, but not that they alw
   limit and the atoms that it skips. Of these, it's only proved that a pair which is ruled out costs
   more than a whole assignment without one.
 - That it runs to the end on classroom rebuilds, including fats with any three common tails.
+- The order among a molecule's pulls, and among its adds. That a booklet only takes a pull early if
+  the sticks would run out, and then takes the next ones. Both are compared with a plain version.
 - That each copy has its own share of the molecules, and is rebuilt as the single lesson is.
 - That a side is refused for its size just if it's too large, and with the right message.
 - That the search stops before its table of costs is too large. Memory was measured by hand: the
-  largest sides take about 60 MB at the usual effort, and the largest table 400 MB more.
+  largest sides take 55 to 125 MB at the usual effort, and the largest table 400 MB more.
 - Reading the two sides. Random molecules are read back from their SMILES. Each name's bonds are
   compared with a structure that's written by hand in test/textbook.py, so a new name needs one.
 - That the program's table of holes is the one above.
 - Reading a booklet's file, that every line with a mistake and every refused lesson gets its message,
   and the summary's other lines.
-- That a booklet's card is the one that the command prints alone, whatever the holes are.
-- A booklet lays out one lesson at a time. By hand, 40 lessons of 99999 balls took 64 MB.
+- That a booklet's card is the one that the command prints alone, whatever the holes are, unless
+  that one would take more sticks than the smallest box has.
+- A booklet lays out one lesson at a time. By hand, 120 lessons of about 100000 balls took 96 MB.
 - The card's title, its lines for balls and sticks, the formulas, the wording of its last line, and
   breaking long lines. So is that a molecule which is shown as one ball has no others. A script
   follows the built program's cards step by step.
