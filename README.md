@@ -120,8 +120,9 @@ Counts with no common divisor are only searched whole. So "61 glucose" to
 count 1.
 
 ## What's proved
-The proofs begin with the two sides as they were read, and end with the text that's printed. They
-hold whatever Python returns, but don't say that a run never panics.
+The proofs begin once each side has been read and laid out as named molecules of balls and sticks.
+That those are the molecules you wrote is only tested. The proofs hold whatever Python returns, but
+don't say that a run never panics.
 
 The moves of every card, whether it's new, old or made of copies:
 - Making them gives exactly the target's bonds, and none pulls a stick that isn't there.
@@ -136,16 +137,15 @@ The moves of every card, whether it's new, old or made of copies:
 
 A repeated lesson:
 - k is the greatest number that divides every count, and the single lesson has each count divided by
-  it. The card takes at most k times the single lesson's moves, which rests on a check below.
-- The card for the whole lesson is only replaced by a shorter one, and that says that the search
-  stopped early unless it has no moves. The old card is always the one for the whole lesson.
+  it. That the card takes at most k times the single lesson's moves is checked on every run.
+- Copies are only printed if they take fewer moves than the card for the whole lesson. They say that
+  the search stopped early, unless they have no moves. The old card is always the whole lesson's.
 
 No side with more than 100000 balls is ever laid out, whatever its counts are.
 
-The printed card, up to the step that indents its title and molecules and breaks them into lines.
-That this step loses nothing is only tested.
-- It's for the two sides that were asked for, and its steps are those moves, numbered in order. The
-  first step of each molecule, and no other, has a heading with that molecule's name.
+A card's text, except that indenting and wrapping its title and molecules is only tested:
+- It's for the two sides that were asked for, and its steps are the card's moves, numbered in order.
+  The first step of each molecule, and no other, has a heading with that molecule's name.
 - Each ball's label has its element's symbol, and no two labels are alike.
 - It lists exactly the start's bonds, and under "You now have" exactly the target's, between the
   balls that the steps leave them on.
@@ -153,7 +153,7 @@ That this step loses nothing is only tested.
 - It only says "No card can take fewer moves" if it has no moves, or its search reported that it
   ran to the end. That such a search finds the shortest card is only tested.
 
-The parts:
+The parts check, for a single card:
 - Sides with different balls get no card, and sides with the same balls are never told they differ.
 - The message names every element that differs and no other, with its true count on each side. The
   formulas that follow, and copying it to standard error, are only tested.
@@ -161,15 +161,16 @@ The parts:
   different balls get that message, and others get a card unless it can't be written.
 
 A booklet, from the holes, the box and the lessons as they were read:
-- Nothing is searched or printed until the file has been checked. That check refuses the booklet just
-  if some lesson has different balls or doesn't fit the box.
+- Nothing is searched or printed unless every lesson has the same balls on both sides and fits the
+  box.
 - What's proved above of a card's moves, of repeated lessons and of a card's text holds for each
-  page. That every page is printed, once and in order, is only tested.
+  page that's made. That a good file gets its booklet, with every page printed whole, once and in
+  order, is only tested.
 - At no step does a card need more balls or sticks than the box has, or more holes than your balls.
-- A box is enough for every card just if it has all the parts of the smallest box. So that one fits,
-  and with a ball or a stick fewer it doesn't. Writing it out is only tested.
-- The printing only breaks off if planning a lesson or a write fails. No summary is then made, and
-  the exit code is 3.
+- The smallest box is enough for every card, and with a ball or a stick fewer it isn't. Writing it
+  out is only tested.
+- Once the printing has begun, it only fails after a wrong answer from Python or a failed write, and
+  no summary follows. That the exit code is then 3 is only tested.
 
 ## What's checked on every run
 - Python's parts check gives the right answer, and its matching pairs each ball with one atom of its
@@ -195,8 +196,8 @@ It's proved that no card can be made without these checks, but not that they alw
 - Reading the two sides. Random molecules are read back from their SMILES. Each name's bonds are
   compared with a structure that's written by hand in test/textbook.py, so a new name needs one.
 - That the program's table of holes is the one above.
-- Reading a booklet's file, that every line with a mistake and every refused lesson gets its message,
-  and the summary's other lines.
+- Reading a booklet's file, and the summary's other lines. That every line with a mistake and every
+  refused lesson gets the right message and exit code.
 - That a booklet's card is the one that the command prints alone, whatever the holes are, unless
   that one would take more sticks than the smallest box has.
 - A booklet lays out one lesson at a time. By hand, 120 lessons of about 100000 balls took 96 MB.
