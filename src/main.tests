@@ -1069,20 +1069,119 @@ test "a card never takes more sticks than the smallest box has" {
   ]
 }
 
-test "no pull is early on a single card, or if a later lesson makes the smallest box enough" {
-  if each(true, false) {
-    expect rebuild(["2 [H] + oxygen", "hydrogen + 2 [O]"]) == 0
-  } else {
-    expect rebuild_booklet(short_lesson + "lesson Three sticks: nitrogen -> nitrogen") == 0
-  }
+test "a single card takes a pull early if its own sticks would run out" {
+  expect rebuild(["2 [H] + oxygen", "hydrogen + 2 [O]"]) == 0
+  expect Stdout.out == """
+    2 [H] + oxygen -> hydrogen + 2 [O]
 
-  expect printed_steps() == [
-    "Steps for hydrogen:",
-    "1. Add a stick between H1 and H2.",
-    "Steps for [O]:",
-    "2. Pull a stick between O1 and O2.",
-    "3. Pull a stick between O1 and O2.",
-  ]
+    Balls: 2 H, 2 O
+    Sticks: 2, with 1 left over at the end
+
+    Start with these, and label the balls:
+      [H] (H): H1
+      [H] (H): H2
+      oxygen (O2): O1=O2
+
+    Steps for hydrogen:
+      1. Pull a stick between O1 and O2.
+      2. Add a stick between H1 and H2.
+
+    Steps for [O]:
+      3. Pull a stick between O1 and O2.
+
+    You now have:
+      hydrogen (H2): H1-H2
+      [O] (O): O1
+      [O] (O): O2
+
+    Moves: 3, the same as the old card.
+    No card can take fewer moves.
+    This card is for rebuilding models. It doesn't show how a real reaction goes.
+
+    """
+}
+
+test "a booklet's card keeps to its own sticks, even if another lesson has more" {
+  file = """
+    lesson Radicals: 2 [CH3] + BrBr -> ethane + 2 [Br]
+    lesson Burning gas: C + 2 oxygen -> carbon dioxide + 2 water
+
+    """
+  expect rebuild_booklet(file) == 0
+  expect Stdout.out == """
+    Lesson 1: Radicals
+
+    2 [CH3] + BrBr -> ethane + 2 [Br]
+
+    Balls: 2 C, 6 H, 2 Br
+    Sticks: 7
+
+    Start with these, and label the balls:
+      [CH3] (CH3): C1-H1 C1-H2 C1-H3
+      [CH3] (CH3): C2-H4 C2-H5 C2-H6
+      BrBr (Br2): Br1-Br2
+
+    Steps for ethane:
+      1. Pull a stick between Br1 and Br2.
+      2. Add a stick between C1 and C2.
+
+    You now have:
+      ethane (C2H6): C1-C2 C1-H1 C1-H2 C1-H3 C2-H4 C2-H5 C2-H6
+      [Br] (Br): Br1
+      [Br] (Br): Br2
+
+    Moves: 2, the same as the old card.
+    No card can take fewer moves.
+    This card is for rebuilding models. It doesn't show how a real reaction goes.
+
+    Lesson 2: Burning gas
+
+    C + 2 oxygen -> carbon dioxide + 2 water
+
+    Balls: 1 C, 4 H, 4 O
+    Sticks: 8
+
+    Start with these, and label the balls:
+      C (CH4): C1-H1 C1-H2 C1-H3 C1-H4
+      oxygen (O2): O1=O2
+      oxygen (O2): O3=O4
+
+    Steps for carbon dioxide:
+       1. Pull a stick between C1 and H1.
+       2. Pull a stick between C1 and H2.
+       3. Pull a stick between C1 and H3.
+       4. Pull a stick between C1 and H4.
+       5. Pull a stick between O1 and O2.
+       6. Pull a stick between O1 and O2.
+       7. Add a stick between C1 and O1.
+       8. Add a stick between C1 and O1.
+       9. Add a stick between C1 and O2.
+      10. Add a stick between C1 and O2.
+
+    Steps for water:
+      11. Pull a stick between O3 and O4.
+      12. Pull a stick between O3 and O4.
+      13. Add a stick between H1 and O3.
+      14. Add a stick between H2 and O3.
+
+    Steps for water:
+      15. Add a stick between H3 and O4.
+      16. Add a stick between H4 and O4.
+
+    You now have:
+      carbon dioxide (CO2): O1=C1 C1=O2
+      water (H2O): O3-H1 O3-H2
+      water (H2O): O4-H3 O4-H4
+
+    Moves: 16, the same as the old card.
+    No card can take fewer moves.
+    This card is for rebuilding models. It doesn't show how a real reaction goes.
+
+    Lessons: 2
+    Moves: 18, against 18 on the old cards.
+    Smallest box: 2 C, 6 H, 2 Br, 4 O, 8 sticks
+
+    """
 }
 
 const water_lesson = "lesson Water: water -> water\n"
