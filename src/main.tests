@@ -1220,32 +1220,6 @@ test "a booklet that can't be written is reported" {
   expect Log.lines[0].starts_with("rebuild: the booklet is incomplete: ")
 }
 
-fn number_after(text: Str, label: Str) -> Int {
-  rest = text.cut_text(label).1 else panic("no label")
-  rest[..rest.skip(0, ascii_set("0123456789"))].to_int() else panic("no number")
-}
-
-fn most_sticks_in_use(card: Str) -> Int {
-  var in_use = number_after(card, "\nSticks: "), most = in_use
-  for line in card.lines() {
-    if line.contains(". Add ") { in_use += 1 }
-    if line.contains(". Pull ") { in_use -= 1 }
-    most = max(most, in_use)
-  }
-
-  most
-}
-
-// A card's moves in sorted order, and its text before and after them.
-fn unordered(card: Str) -> (List<Text>, Text, Text) {
-  moves = card.lines().filter(line => line.contains(" a stick between "))
-  (
-    moves.map(line => "{line.cut_text(". ").1 else panic("no number")}").sorted(),
-    "{card.cut_text("Steps for ").0}",
-    "{card.cut_text("You now have:").1 else panic("no finish")}",
-  )
-}
-
 test "a booklet has the cards that the command prints alone, and a box that only just fits" {
   var rng = random.new(each(0..60)), file = "", pages = List<Text>()
   options: List<Text> = ["--effort", "{rng.below(2)}"]
@@ -1265,21 +1239,7 @@ test "a booklet has the cards that the command prints alone, and a box that only
 
   printed = Stdout.out.utf8_lossy()
   box = (printed.cut_text("Smallest box: ").1 else panic("no box is given")).trim()
-  sticks = number_after(box.cut_last(',').1 else panic("no sticks are given"), " ")
-  var page_start = 0
-  for alone in pages {
-    size = printed[page_start..].find_bytes("\nLesson") else panic("nothing follows a page")
-    page = printed[page_start..][..size + 1]
-    if most_sticks_in_use(alone) <= sticks {
-      expect page == alone
-    } else {
-      expect unordered(page) == unordered(alone) and most_sticks_in_use(page) == sticks
-    }
-
-    page_start += page.size
-  }
-
-  expect printed[page_start..].starts_with("Lessons: ")
+  expect printed.starts_with(pages.join("") + "Lessons: ")
   expect rebuild_booklet("{file}box: {box}", options) == 0
   Stdout.out.clear()
   items = box.split_text(", ").map(item => "{item}")

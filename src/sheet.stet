@@ -77,6 +77,19 @@ spec fn instructs(shown: [Instruction], ordered: [Step], target: Side, names: [[
   }
 }
 
+spec fn states_sticks(line: [u8], at_start: Int, at_end: Int) -> Bool {
+  line
+    == "Sticks: ".bytes
+      + signed_decimal(at_start)
+      + if at_end > at_start {
+        ", and ".bytes + signed_decimal(at_end - at_start) + " more for the rebuild"
+      } else if at_end < at_start {
+        ", with ".bytes + signed_decimal(at_start - at_end) + " left over at the end"
+      } else {
+        "".bytes
+      }
+}
+
 spec fn states_counts(line: [u8], moves: Int, old_moves: Int) -> Bool {
   line
     == "Moves: ".bytes
@@ -106,6 +119,10 @@ pub fn Sheet.of(start: Side, target: Side, lesson: Lesson, max_sticks: Size?) ->
     target,
     start_names(lesson.card),
   )
+
+  // The sticks that it asks for are those that `in_order` keeps within.
+  claim result.parts.size == 2
+    and states_sticks(result.parts[1], start.model.sticks.size, target.model.sticks.size)
 
   claim states_counts(result.comparison, lesson.card.moves.size, lesson.old_card.moves.size)
   claim result.certainty
@@ -145,6 +162,8 @@ pub proof fn steps_lead_to_the_finish(start: Side, target: Side, card: Card, a: 
 }
 
 fn parts(start: Model, target: Model) -> List<Text> {
+  claim result.size == 2 and states_sticks(result[1], start.sticks.size, target.sticks.size)
+
   balls = Element.all.filter_map(element => {
     count = start.balls.count(ball => ball == element)
     if count > 0 { "{count} {element.symbol}" } else { none }

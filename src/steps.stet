@@ -92,6 +92,12 @@ pub fn in_order(card: Card, target: Side, max_sticks: Size?) -> List<Step> {
     holes_last(result, card, target, done, ball)
   }
 
+  // No step has more sticks in use than the start or the target has.
+  claim every done in 0..=result.size {
+    in_use_after(card.start.sticks, moves_of(result[..done]))
+      <= max(card.start.sticks.size, card.target.sticks.size)
+  }
+
   // No step has more sticks in use than the limit.
   claim if max_sticks is some(limit) {
     every done in 0..=result.size {

@@ -146,7 +146,7 @@ def follow(start, target, *options):
     return moves, "No card can take fewer moves." in card
 
 
-def follow_card(card, start, target, holes, max_sticks=None):
+def follow_card(card, start, target, holes):
     """Returns the moves of the new card and the old, and the most of each part that's in use."""
     balls, sticks, _ = read_model(card, "label the balls:", start)
     used = Counter(ball for stick in sticks.elements() for ball in stick)
@@ -165,7 +165,8 @@ def follow_card(card, start, target, holes, max_sticks=None):
 
     final_balls, final_sticks, molecules = read_model(card, "You now have:", target)
     assert (balls, +sticks) == (final_balls, final_sticks), card
-    check_order(card, molecules, sticks_at_start, max_sticks)
+    assert most_sticks == max(sticks_at_start, sticks.total()), card
+    check_order(card, molecules, sticks_at_start, most_sticks)
     check_heading(card, f"{start} -> {target}", balls, sticks_at_start, sticks.total())
 
     moves, saved, old = re.search(
@@ -186,10 +187,9 @@ def follow_booklet(lessons, holes, *options):
 
     pages, summary = card_for(*options, "--booklet", "kit.txt").split("Lessons: ")
     cards = re.split(r"Lesson \d+: Any\n\n", pages)[1:]
-    max_sticks = int(summary.split()[-2])
     moves, old_moves, box = 0, 0, Counter()
     for card, (start, target) in zip(cards, lessons, strict=True):
-        new, old, used = follow_card(card[:-1], start, target, HOLES | holes, max_sticks)
+        new, old, used = follow_card(card[:-1], start, target, HOLES | holes)
         moves, old_moves, box = moves + new, old_moves + old, box | used
 
     stopped = [str(n) for n, card in enumerate(cards, 1) if "stopped early" in card]
