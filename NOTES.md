@@ -1,17 +1,5 @@
 # Notes
 
-## Open questions about the spec
-- **What if a molecule needs a stick that only a later one frees?** `2 [H] + oxygen` to `hydrogen +
-  2 [O]` starts with 2 sticks and ends with 1, but joining the hydrogens first takes 3. In a booklet
-  that could break rules 11 and 12, which outrank the order of the steps. So where the smallest box
-  would run out, a molecule also takes the next pulls of later molecules, as few as will do. The
-  other way is to keep the order and ask for a larger box, which refuses booklets that fit.
-- **Should a card's "Sticks:" line count such a stick?** It gives the sticks at the start and the
-  end, since the other lines were to stay as they are. A single card has no box, so it keeps the
-  order, and may need more sticks partway than that line says. So may a booklet's card, within the
-  smallest box. This only happens if some ball gains sticks and a ball of a later molecule loses
-  some.
-
 ## Rules that must always hold
 1. If I follow a card, I end with exactly the target's bonds, and I'm never told to pull a stick
    that isn't there.
@@ -36,6 +24,8 @@
     no summary, and the exit code is 3.
 15. Putting a card's steps in order never changes which moves it has.
 16. Once a molecule's steps are done, it has exactly its bonds, and no later step touches its balls.
+17. The sticks on a card's "Sticks:" line, with any "more for the rebuild", are enough at every step.
+18. A lesson's card never depends on the booklet's other lessons.
 
 ## Other rules that a user would notice
 - A molecule is a common name or plain SMILES.
@@ -49,6 +39,7 @@
 - The steps go molecule by molecule, in the order of "You now have". A molecule's steps are those that
   touch any of its balls and that no earlier molecule has taken. Its pulls come first and then its
   adds, each in the order that the start's balls are written in.
+- Pulls that a molecule takes early, to free sticks, come after its own pulls and before its adds.
 - Each molecule that has steps gets its own heading, which isn't wrapped. The numbers run on through
   the card.
 - A model may have empty holes. A molecule that needs more holes than its balls have is refused, so
@@ -74,10 +65,7 @@
   read first.
 
 In a booklet:
-- Wherever the command could print a lesson alone, the card is that one, whatever my holes are, unless
-  that one would take more sticks than the smallest box has.
-- Pulls that a molecule takes early, to free sticks, come after its own pulls and before its adds. That
-  goes by the smallest box, even if my own is larger.
+- Wherever the command could print a lesson alone, the card is that one, whatever my holes and box are.
 - Holes never change a molecule's hydrogens, or whether a text is SMILES. So `C#O` and `[Fe]` can't
   be names, even if my balls can't build them.
 - SMILES wins over a name in another case. With molecules named `co` and `2 no`, `CO` is still

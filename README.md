@@ -35,8 +35,9 @@ tmp/main.foreign beside the program.
     No card can take fewer moves.
     This card is for rebuilding models. It doesn't show how a real reaction goes.
 
-The steps finish one molecule before they start the next. "Sticks:" counts those at the start and the
-end. If a molecule needs a stick that only a later one frees, a card can take more than that partway.
+The steps finish one molecule before they start the next. The sticks on the "Sticks:" line, with any
+"more for the rebuild", are enough at every step. A molecule that would run out also takes the next
+pulls of later molecules, as few as will do.
 
 ## Writing the two sides
 Put `+` between molecules, and a count before any of them. A molecule is a name from
@@ -89,9 +90,6 @@ The booklet ends with a summary, which also lists any lessons whose search stopp
     Moves: 16, against 20 on the old cards.
     Smallest box: 6 C, 12 H, 1 Fe, 6 O, 1 S, 24 sticks
 
-No card in a booklet takes more sticks than the smallest box has. A molecule that would run out also
-takes the next pulls of later molecules, as few as will do.
-
 The whole file is checked before anything is searched or printed. If it can't be read or has
 mistakes, each such line is reported, and the exit code is 2. Otherwise each lesson whose sides have
 different balls or that doesn't fit the box is reported, and the exit code is 1. After exit code 3,
@@ -128,9 +126,10 @@ The moves of every card, whether it's new, old or made of copies:
 - Making them gives exactly the target's bonds, and none pulls a stick that isn't there.
 - After every move, each ball has no more sticks than it has holes, by the program's table or the
   booklet's `holes`.
+- After every move, no more sticks are in use than the larger of the start and the target has.
 - Putting them in order neither adds nor loses a move. The molecules come in the target's order, each
-  with its pulls before its adds. A step is under the first molecule that it touches, except that in
-  a booklet a pull may be under an earlier one.
+  with its pulls before its adds. A step is under the first molecule that it touches, except that a
+  pull may be under an earlier one.
 - Once a molecule's steps are done, it has exactly its bonds, and no later step touches its balls.
 - The new card has no more moves than the old one. That one is made from Python's own matching, and
   has no move that another undoes. The Python glue is sent every ball and stick of the two sides.
@@ -149,6 +148,7 @@ A card's text, except that indenting and wrapping its title and molecules is onl
 - Each ball's label has its element's symbol, and no two labels are alike.
 - It lists exactly the start's bonds, and under "You now have" exactly the target's, between the
   balls that the steps leave them on.
+- Its "Sticks:" line gives the start's sticks, and how many more or fewer the target has.
 - The two move counts are those of the new card and the old one.
 - It only says "No card can take fewer moves" if it has no moves, or its search reported that it
   ran to the end. That such a search finds the shortest card is only tested.
@@ -187,7 +187,7 @@ It's proved that no card can be made without these checks, but not that they alw
   limit and the atoms that it skips. Of these, it's only proved that a pair which is ruled out costs
   more than a whole assignment without one.
 - That it runs to the end on classroom rebuilds, including fats with any three common tails.
-- The order among a molecule's pulls, and among its adds. That a booklet only takes a pull early if
+- The order among a molecule's pulls, and among its adds. That a card only takes a pull early if
   the sticks would run out, and then takes the next ones. Both are compared with a plain version.
 - That each copy has its own share of the molecules, and is rebuilt as the single lesson is.
 - That a side is refused for its size just if it's too large, and with the right message.
@@ -198,10 +198,10 @@ It's proved that no card can be made without these checks, but not that they alw
 - That the program's table of holes is the one above.
 - Reading a booklet's file, and the summary's other lines. That every line with a mistake and every
   refused lesson gets the right message and exit code.
-- That a booklet's card is the one that the command prints alone, whatever the holes are, unless
-  that one would take more sticks than the smallest box has.
+- That a booklet's card is the one that the command prints alone, whatever the holes and the other
+  lessons are.
 - A booklet lays out one lesson at a time. By hand, 120 lessons of about 100000 balls took 96 MB.
-- The card's title, its lines for balls and sticks, the formulas, the wording of its last line, and
+- The card's title, its line for balls, the formulas, the wording of its last line, and
   breaking long lines. So is that a molecule which is shown as one ball has no others. A script
   follows the built program's cards step by step.
 - That the old Python module matches by its rule. It's compared with a plain version, through the

@@ -72,12 +72,11 @@ fn plan(start: Side, target: Side, effort: Effort) -> Lesson {
 
 fn print_card(start_text: Str, target_text: Str, effort: Effort) {
   // What's printed is the card for the two sides that were asked for.
-  claim before Sheet.of(from, to, planned, max_sticks) {
+  claim before Sheet.of(from, to, planned) {
     from == side.parse(start_text)
       and to == side.parse(target_text)
       and last Lesson.plan returned lesson
       and lesson == planned
-      and max_sticks is none
   }
 
   claim if succeeds {
@@ -111,7 +110,7 @@ fn print_card(start_text: Str, target_text: Str, effort: Effort) {
   start = read_side("START", start_text)
   target = read_side("TARGET", target_text)
   lesson = plan(start, target, effort)
-  io.write_stdout(layout.text(Sheet.of(start, target, lesson, max_sticks: none))) catch e {
+  io.write_stdout(layout.text(Sheet.of(start, target, lesson))) catch e {
     fail Failure { trouble: :no_card, messages: ["the card is incomplete: {e}"] }
   }
 }
@@ -137,35 +136,38 @@ fn print_booklet(book: Booklet, effort: Effort) {
   }
 
   // Every card can be followed to its end with only my box, and my balls' holes.
-  claim before Sheet.of(_, to, lesson, max_sticks) {
+  claim before Sheet.of(_, to, lesson) {
     lesson.card.start.holes == book.holes
       and if book.box is some(box) {
-        box.lasts(lesson.card, steps.in_order(lesson.card, to, max_sticks))
+        box.lasts(lesson.card, steps.in_order(lesson.card, to))
       } else {
         true
       }
   }
 
-  // The smallest box lasts through every card, and a box that lasts through one fits its lesson.
-  claim before Sheet.of(from, to, lesson, max_sticks) {
-    max_sticks == book.smallest_box().sticks and every box: Stock {
-      if box.lasts(lesson.card, steps.in_order(lesson.card, to, max_sticks)) {
-        box.fits(from.model, to.model)
-      } else {
-        not box.covers(book.smallest_box())
-      }
+  // A box lasts through a card just if it fits that card's own lesson.
+  claim before Sheet.of(from, to, lesson) {
+    every box: Stock {
+      box.lasts(lesson.card, steps.in_order(lesson.card, to)) == box.fits(from.model, to.model)
+    }
+  }
+
+  // The smallest box lasts through every card.
+  claim before Sheet.of(_, to, lesson) {
+    every box: Stock {
+      if box.covers(book.smallest_box()) { box.lasts(lesson.card, steps.in_order(lesson.card, to)) }
     }
   }
 
   claim before Lesson.plan(_, _, max_work) { max_work == effort * work_per_effort }
-  claim before Sheet.of(_, _, planned, _) { last Lesson.plan returned lesson and lesson == planned }
+  claim before Sheet.of(_, _, planned) { last Lesson.plan returned lesson and lesson == planned }
   claim before layout.booklet_page(_, _, shown) { last Sheet.of returned made and made == shown }
 
   // A page has the title and the two sides of the lesson with its number.
   claim before layout.booklet_page(number, title, shown) {
     book.entries.get(number - 1) is some(entry)
       and title == entry.title
-      and any Sheet.of(from, to, _, _) returned made {
+      and any Sheet.of(from, to, _) returned made {
         made == shown and from == entry.start(book.holes) and to == entry.target(book.holes)
       }
   }
@@ -196,18 +198,14 @@ fn print_booklet(book: Booklet, effort: Effort) {
     }
 
     prove smallest.covers(smallest) and smallest.fits(start.model, target.model)
-    spec ordered = steps.in_order(lesson.card, target, smallest.sticks)
+    spec ordered = steps.in_order(lesson.card, target)
     prove every box: Stock {
-      if box.lasts(lesson.card, ordered) { box.fits(start.model, target.model) }
+      box.lasts(lesson.card, ordered) == box.fits(start.model, target.model)
     } by {
       stock.a_box_only_lasts_if_it_fits(box, lesson.card, ordered)
     }
 
-    prove every box: Stock {
-      if box.covers(smallest) { box.lasts(lesson.card, ordered) }
-    }
-
-    page = Sheet.of(start, target, lesson, max_sticks: smallest.sticks)
+    page = Sheet.of(start, target, lesson)
     print_page(layout.booklet_page(at + 1, entry.title, page))
     outcomes.push(Outcome.of(lesson))
   }

@@ -105,17 +105,13 @@ spec fn states_counts(line: [u8], moves: Int, old_moves: Int) -> Bool {
       }
 }
 
-pub fn Sheet.of(start: Side, target: Side, lesson: Lesson, max_sticks: Size?) -> Sheet {
+pub fn Sheet.of(start: Side, target: Side, lesson: Lesson) -> Sheet {
   proved require lesson.card.start == start.model and lesson.card.target == target.model
-  proved require if max_sticks is some(limit) {
-    start.model.sticks.size <= limit and target.model.sticks.size <= limit
-  }
-
   claim lists(result.start, start, start_names(lesson.card))
   claim lists(result.finish, target, finish_names(lesson.card))
   claim instructs(
     result.steps,
-    steps.in_order(lesson.card, target, max_sticks),
+    steps.in_order(lesson.card, target),
     target,
     start_names(lesson.card),
   )
@@ -138,7 +134,7 @@ pub fn Sheet.of(start: Side, target: Side, lesson: Lesson, max_sticks: Size?) ->
     title: "{start.title} -> {target.title}",
     parts: parts(start.model, target.model),
     start: molecules(start, names),
-    steps: instructions(steps.in_order(lesson.card, target, max_sticks), target, names),
+    steps: instructions(steps.in_order(lesson.card, target), target, names),
     finish: molecules(target, moved),
     comparison: comparison(lesson),
     certainty: certainty(lesson),

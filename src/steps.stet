@@ -49,16 +49,12 @@ spec fn is_final(stick: Stick, card: Card, steps: [Step], done: Int) -> Bool {
     and every later in steps[done..] { later.move.stick() != stick }
 }
 
-// With `max_sticks`, a molecule that would run out of sticks also takes pulls from later ones.
-pub fn in_order(card: Card, target: Side, max_sticks: Size?) -> List<Step> {
+// A molecule that would run out of sticks also takes pulls from later ones.
+pub fn in_order(card: Card, target: Side) -> List<Step> {
   proved require card.target == target.model
-  proved require if max_sticks is some(limit) {
-    card.start.sticks.size <= limit and card.target.sticks.size <= limit
-  }
-
   claim is_permutation(moves_of(result), card.moves)
   claim is_ranked(result)
-  claim every step in result { is_placed(step, card, target, max_sticks is not none) }
+  claim every step in result { is_placed(step, card, target, true) }
 
   // Once a molecule's steps are done, it has exactly its bonds, and no later step touches its
   // balls.
@@ -98,13 +94,6 @@ pub fn in_order(card: Card, target: Side, max_sticks: Size?) -> List<Step> {
       <= max(card.start.sticks.size, card.target.sticks.size)
   }
 
-  // No step has more sticks in use than the limit.
-  claim if max_sticks is some(limit) {
-    every done in 0..=result.size {
-      in_use_after(card.start.sticks, moves_of(result[..done])) <= limit
-    }
-  }
-
   molecule_of = card.matching.atom_of.map(atom => target.molecule_of[atom])
   prove every move in card.moves {
     if move is :add(stick) {
@@ -118,8 +107,7 @@ pub fn in_order(card: Card, target: Side, max_sticks: Size?) -> List<Step> {
   prove moves_of(placed) == card.moves
   steps = ranked(placed)
   prove every step in steps { is_placed(step, card, target, false) }
-  limit = max_sticks else return steps
-  with_early_pulls(steps, limit - card.start.sticks.size)
+  with_early_pulls(steps, max(card.target.sticks.size - card.start.sticks.size, 0))
 }
 
 spec fn sticks_taken(steps: [Step]) -> Int {

@@ -5,10 +5,10 @@ import ./plain
 import ./side
 
 // Each ball stands for the atom in its own position.
-fn steps_for(start: Str, target: Str, max_sticks: Size? = none) -> List<Step> {
+fn steps_for(start: Str, target: Str) -> List<Step> {
   (from, to) = (side.parse(start), side.parse(target))
   matching = Matching.of(List.filled_by(from.model.balls.size, ball => Size(ball)))
-  in_order(Card(from.model, to.model, matching else panic("not a matching")), to, max_sticks)
+  in_order(Card(from.model, to.model, matching else panic("not a matching")), to)
 }
 
 fn pull(molecule: Size, a: Size, b: Size) -> Step {
@@ -25,9 +25,12 @@ test "a pull between two molecules goes to the first, and one that needs no step
 }
 
 test "a molecule takes a later one's pull only if there's no stick for its add" {
-  (start, target) = ("2 [H] + oxygen", "hydrogen + 2 [O]")
-  expect steps_for(start, target, each(none, 3)) == [add(0, 0, 1), pull(1, 2, 3), pull(1, 2, 3)]
-  expect steps_for(start, target, 2) == [pull(0, 2, 3), add(0, 0, 1), pull(1, 2, 3)]
+  expect steps_for("2 [H] + oxygen", "hydrogen + 2 [O]")
+    == [pull(0, 2, 3), add(0, 0, 1), pull(1, 2, 3)]
+
+  // This target has one more stick than the start, which the hydrogen can use.
+  expect steps_for("2 [H] + oxygen + 2 [C]", "hydrogen + 2 [O] + [C]=[C]")
+    == [add(0, 0, 1), pull(1, 2, 3), pull(1, 2, 3), add(3, 4, 5), add(3, 4, 5)]
 }
 
 const pieces: List<Text> = ["[C]", "[O]", "[H]", "[C]#[C]", "[C]1[C]O1", "[C]=O", "oxygen", "water"]
@@ -72,12 +75,6 @@ fn plain_order(card: Card, target: Side) -> List<Step> {
   steps
 }
 
-test "each molecule takes the moves that touch it and are left, pulls first" {
-  var rng = random.new(each(0..300))
-  (card, target) = random_rebuild(edit rng)
-  expect in_order(card, target, none) == plain_order(card, target)
-}
-
 fn most_in_use(card: Card, steps: [Step]) -> Int {
   var in_use = card.start.sticks.size, most = in_use
   for step in steps {
@@ -103,12 +100,12 @@ fn plain_order_within(card: Card, target: Side, max_sticks: Size) -> List<Step> 
   steps
 }
 
-test "a limit on the sticks is kept, and only changes the order where they'd run out" {
+test "each molecule takes the moves that touch it, and later pulls only if the sticks would run out" {
   var rng = random.new(1), changed = 0
   for _ in 0..4000 {
     (card, target) = random_rebuild(edit rng)
-    max_sticks = max(card.start.sticks.size, target.model.sticks.size) + rng.below(2)
-    steps = in_order(card, target, max_sticks)
+    max_sticks = max(card.start.sticks.size, target.model.sticks.size)
+    steps = in_order(card, target)
     expect steps == plain_order_within(card, target, max_sticks)
     expect most_in_use(card, steps) <= max_sticks
 
