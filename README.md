@@ -129,7 +129,7 @@ The moves of every card, whether it's new, old or made of copies:
 - After every move, no more sticks are in use than the larger of the start and the target has.
 - Putting them in order neither adds nor loses a move. The molecules come in the target's order, each
   with its pulls before its adds. A step is under the first molecule that it touches, except that a
-  pull may be under an earlier one.
+  pull may be under an earlier one that ends with all of those sticks in use.
 - Once a molecule's steps are done, it has exactly its bonds, and no later step touches its balls.
 - The new card has no more moves than the old one. That one is made from Python's own matching, and
   has no move that another undoes. The Python glue is sent every ball and stick of the two sides.
@@ -187,8 +187,8 @@ It's proved that no card can be made without these checks, but not that they alw
   limit and the atoms that it skips. Of these, it's only proved that a pair which is ruled out costs
   more than a whole assignment without one.
 - That it runs to the end on classroom rebuilds, including fats with any three common tails.
-- The order among a molecule's pulls, and among its adds. That a card only takes a pull early if
-  the sticks would run out, and then takes the next ones. Both are compared with a plain version.
+- The order among a molecule's pulls, and among its adds, and that the pulls it takes early are the
+  next ones. Both are compared with a plain version.
 - That each copy has its own share of the molecules, and is rebuilt as the single lesson is.
 - That a side is refused for its size just if it's too large, and with the right message.
 - That the search stops before its table of costs is too large. Memory was measured by hand: the

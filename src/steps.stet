@@ -56,6 +56,13 @@ pub fn in_order(card: Card, target: Side) -> List<Step> {
   claim is_ranked(result)
   claim every step in result { is_placed(step, card, target, true) }
 
+  // A molecule only takes a later one's pull if it ends with every stick in use.
+  claim every step in result {
+    is_placed(step, card, target, false)
+      or card.start.sticks.size + sticks_taken_by(result, step.molecule)
+        == max(card.start.sticks.size, card.target.sticks.size)
+  }
+
   // Once a molecule's steps are done, it has exactly its bonds, and no later step touches its
   // balls.
   claim every done in 0..=result.size {
@@ -114,6 +121,12 @@ spec fn sticks_taken(steps: [Step]) -> Int {
   steps.count(step => step.move is :add(_)) - steps.count(step => step.move is :pull(_))
 }
 
+// The sticks that the molecules up to `molecule` take, less those that they free.
+spec fn sticks_taken_by(steps: [Step], molecule: Int) -> Int {
+  steps.count(step => step.move is :add(_) and step.molecule <= molecule)
+    - steps.count(step => step.move is :pull(_) and step.molecule <= molecule)
+}
+
 spec fn is_no_later(step: Step, steps: [Step]) -> Bool {
   if step.move is :add(_) { return steps.has(step) }
   any was in steps { step.move == was.move and step.molecule <= was.molecule }
@@ -126,6 +139,10 @@ fn with_early_pulls(steps: [Step], spare: Int) -> List<Step> {
   claim is_permutation(moves_of(result), moves_of(steps))
   claim is_ranked(result)
   claim every step in result { is_no_later(step, steps) }
+  claim every step in result {
+    steps.has(step) or sticks_taken_by(result, step.molecule) == spare
+  }
+
   claim every done in 0..=result.size { sticks_taken(result[..done]) <= spare }
 
   adds = steps.filter(step => step.move is :add(_))
@@ -152,7 +169,23 @@ fn with_early_pulls(steps: [Step], spare: Int) -> List<Step> {
     each_add_has_a_stick(pulls, adds, spare, molecule)
   }
 
+  // Where a pull was moved, none of them is left over.
+  prove every k, step in pulls {
+    step == late[k] or sticks_taken_by(pulls + adds, step.molecule) >= spare
+  } by {
+    if step != late[k] { an_early_pull_is_needed(late, pulls, adds, spare, k) }
+  }
+
+  prove every step in pulls + adds {
+    steps.has(step) or sticks_taken_by(pulls + adds, step.molecule) == spare
+  }
+
+  spec unranked = pulls + adds
   early = ranked(pulls + adds)
+  prove every molecule: Int {
+    sticks_taken_by(early, molecule) == sticks_taken_by(unranked, molecule)
+  }
+
   prove every molecule: Int { sticks_taken_by(early, molecule) <= spare }
   prove every done in 0..=early.size { sticks_taken(early[..done]) <= spare } by {
     sticks_last(early, spare, done)

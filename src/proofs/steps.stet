@@ -1,12 +1,6 @@
 // Why a card can be followed in the order of its steps.
 part of steps
 
-// The sticks that the molecules up to `molecule` take, less those that they free.
-spec fn sticks_taken_by(steps: [Step], molecule: Int) -> Int {
-  steps.count(step => step.move is :add(_) and step.molecule <= molecule)
-    - steps.count(step => step.move is :pull(_) and step.molecule <= molecule)
-}
-
 proof fn each_add_has_a_stick(pulls: [Step], adds: [Step], spare: Int, molecule: Int) {
   require every step in pulls { step.move is :pull(_) }
   require every step in adds { step.move is :add(_) }
@@ -21,6 +15,31 @@ proof fn each_add_has_a_stick(pulls: [Step], adds: [Step], spare: Int, molecule:
     prove every step in pulls[..due - spare] { step.molecule <= molecule }
     prove sticks_taken_by(pulls, molecule) <= spare - due
   }
+}
+
+// `late` has the pulls where they were, and `pulls` has some of them moved up to their adds.
+proof fn an_early_pull_is_needed(late: [Step], pulls: [Step], adds: [Step], spare: Int, at: Int) {
+  require every step in pulls { step.move is :pull(_) }
+  require every step in adds { step.move is :add(_) }
+  require is_ranked(late), is_ranked(adds), spare >= 0, late.size == pulls.size
+  require every k, step in pulls {
+    step == late[k] or (spare + k < adds.size and step.molecule == adds[spare + k].molecule)
+  }
+
+  require 0 <= at < pulls.size, pulls[at].molecule < late[at].molecule
+  claim sticks_taken_by(pulls + adds, pulls[at].molecule) >= spare
+
+  // The only pulls up to this molecule are those that its adds and earlier ones need.
+  spec molecule = pulls[at].molecule
+  spec due = adds.find_where(step => step.molecule > molecule) else adds.size
+  prove due > spare + at
+  spec used = min(due - spare, pulls.size)
+  prove adds == adds[..due] + adds[due..]
+  prove sticks_taken_by(adds, molecule) >= due
+  prove every k in used..pulls.size { pulls[k].molecule > molecule }
+  prove pulls == pulls[..used] + pulls[used..]
+  prove sticks_taken_by(pulls[used..], molecule) == 0
+  prove sticks_taken_by(pulls, molecule) >= -used
 }
 
 // A molecule's pulls come first, so it has the most sticks in use at its start or its end.
