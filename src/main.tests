@@ -1184,6 +1184,95 @@ test "a booklet's card keeps to its own sticks, even if another lesson has more"
     """
 }
 
+test "my name replaces a built-in one, even if it's pasted with a no-break space" {
+  file = """
+    holes: O 3
+    molecule carbon\u{a0}monoxide: [C]#[O]
+    lesson Burning: 2 carbon monoxide + oxygen -> 2 carbon dioxide
+
+    """
+  expect rebuild_booklet(file) == 0
+  expect Stdout.out == """
+    Lesson 1: Burning
+
+    2 carbon monoxide + oxygen -> 2 carbon dioxide
+
+    Balls: 2 C, 4 O
+    Sticks: 8
+
+    Start with these, and label the balls:
+      carbon monoxide (CO): C1#O1
+      carbon monoxide (CO): C2#O2
+      oxygen (O2): O3=O4
+
+    Steps for carbon dioxide:
+      1. Pull a stick between C2 and O2.
+      2. Pull a stick between O3 and O4.
+      3. Pull a stick between O3 and O4.
+      4. Add a stick between C2 and O4.
+      5. Add a stick between C2 and O4.
+
+    Steps for carbon dioxide:
+      6. Pull a stick between C1 and O1.
+      7. Add a stick between C1 and O3.
+      8. Add a stick between C1 and O3.
+
+    You now have:
+      carbon dioxide (CO2): O2=C2 C2=O4
+      carbon dioxide (CO2): O3=C1 C1=O1
+
+    Moves: 8, the same as the old card.
+    No card can take fewer moves.
+    This card is for rebuilding models. It doesn't show how a real reaction goes.
+
+    Lessons: 1
+    Moves: 8, against 8 on the old cards.
+    Smallest box: 2 C, 4 O, 8 sticks
+
+    """
+}
+
+test "a no-break space doesn't hide that a name reads as SMILES" {
+  expect rebuild_booklet("molecule CO\u{a0}: [C]=O\nlesson Same: CO -> CO\n") == 2
+  expect Stdout.out == "" and Log.lines == ["rebuild: line 1: the name \"CO\" reads as SMILES"]
+}
+
+test "START and TARGET may have pasted spaces" {
+  expect rebuild(["2\u{202f}hydrogen\u{a0}peroxide", "2 water\u{2009}+\u{2009}oxygen"]) == 0
+  expect Stdout.out == """
+    2 hydrogen peroxide -> 2 water + oxygen
+
+    Balls: 4 H, 4 O
+    Sticks: 6
+
+    Start with these, and label the balls:
+      hydrogen peroxide (H2O2): O1-O2 O1-H1 O2-H2
+      hydrogen peroxide (H2O2): O3-O4 O3-H3 O4-H4
+
+    Steps for water:
+      1. Pull a stick between O1 and O2.
+      2. Pull a stick between O3 and H3.
+      3. Add a stick between O1 and H3.
+
+    Steps for water:
+      4. Pull a stick between O4 and H4.
+      5. Add a stick between O2 and H4.
+
+    Steps for oxygen:
+      6. Add a stick between O3 and O4.
+
+    You now have:
+      water (H2O): O1-H1 O1-H3
+      water (H2O): O2-H2 O2-H4
+      oxygen (O2): O3=O4
+
+    Moves: 6, the same as the old card.
+    No card can take fewer moves.
+    This card is for rebuilding models. It doesn't show how a real reaction goes.
+
+    """
+}
+
 const water_lesson = "lesson Water: water -> water\n"
 
 test "START or TARGET beside --booklet is refused" {
