@@ -1273,6 +1273,61 @@ test "START and TARGET may have pasted spaces" {
     """
 }
 
+// These are all of Unicode's category Zs.
+const every_space = " \u{a0}\u{1680}\u{2000}\u{2001}\u{2002}\u{2003}\u{2004}\u{2005}\u{2006}"
+  + "\u{2007}\u{2008}\u{2009}\u{200a}\u{202f}\u{205f}\u{3000}"
+
+fn with_any_spaces(text: Str, edit rng: random.Rng) -> Text {
+  choices = every_space.char_list()
+  var pasted = ""
+  for char in text.chars {
+    pasted.push_char(if char == ' ' { choices[rng.below(choices.size)] } else { char })
+  }
+
+  pasted
+}
+
+// Returns all that a user saw of a run, and clears it for the next.
+fn seen(exit_code: u8) -> (u8, Text, List<Text>) {
+  shown = (exit_code, Stdout.out.utf8_lossy(), Log.lines.map(line => "{line}"))
+  Stdout.out.clear()
+  Log.lines.clear()
+  shown
+}
+
+test "any space in START or TARGET gives the card or the message that a plain one does" {
+  var rng = random.new(each(0..30))
+  (start, exit_code) =
+    each((" 2  carbon  monoxide + O=O ", 0), ("2 CO ", 1), ("wood gas", 2), (" ", 2))
+  target = " 2 carbon dioxide "
+  typed = seen(rebuild([start, target]))
+  expect typed.0 == exit_code
+  expect seen(rebuild([with_any_spaces(start, edit rng), with_any_spaces(target, edit rng)]))
+    == typed
+}
+
+test "any space in a file gives the booklet or the messages that a plain one does" {
+  var rng = random.new(each(0..30))
+  (last_line, exit_code) = each(
+    (" lesson  Wood  gas : 2 wood  gas + O=O -> 2 CO ", 0),
+    ("lesson Too large: 3 wood gas -> 3 methane", 1),
+    ("molecule Wood gas: C", 2),
+    ("molecule 2 butane : C", 2),
+    ("lesson  : C -> C", 2),
+  )
+  file = [
+    " # My kit",
+    "  ",
+    " holes : O 3 , Fe 2 ",
+    "box: 2 C, 8 H, 2 O, 10 sticks",
+    "molecule wood  gas : C ",
+    last_line,
+  ].join("\n")
+  typed = seen(rebuild_booklet(file))
+  expect typed.0 == exit_code
+  expect seen(rebuild_booklet(with_any_spaces(file, edit rng))) == typed
+}
+
 const water_lesson = "lesson Water: water -> water\n"
 
 test "START or TARGET beside --booklet is refused" {
