@@ -61,6 +61,9 @@ SMILES. An atom in brackets gets no unwritten hydrogens, so carbon monoxide is `
 
 A side may have 100000 balls at most, hydrogens included.
 
+Every Unicode space (category Zs), such as a no-break space, is read and printed as a plain space,
+here and in a booklet's file.
+
 The exit code is 1 if the sides have different balls, 2 for a mistake in the arguments or a side
 that's too large, and 3 if the old module's parts check or matching is wrong, or the card can't be
 written.
@@ -195,6 +198,7 @@ It's proved that no card can be made without these checks, but not that they alw
   largest sides take 55 to 125 MB at the usual effort, and the largest table 400 MB more.
 - Reading the two sides. Random molecules are read back from their SMILES. Each name's bonds are
   compared with a structure that's written by hand in test/textbook.py, so a new name needs one.
+- That every Unicode space is read as a plain one.
 - That the program's table of holes is the one above.
 - Reading a booklet's file, and the summary's other lines. That every line with a mistake and every
   refused lesson gets the right message and exit code.

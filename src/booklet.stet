@@ -3,6 +3,7 @@ import ./kit { Element, HoleCount, Holes, Model }
 import ./names { Names }
 import ./side { Side, Term, ball_count, max_balls }
 import ./smiles
+import ./spaces
 import ./stock { Stock }
 
 pub data Booklet { holes: Holes, box: Stock?, entries: List<Entry> }
@@ -60,7 +61,8 @@ pub fn about_line(line: Size, message: Str) -> Text { "line {line}: {message}" }
 // Lines come in any order, so each kind is read after those that it depends on.
 pub fn parse(text: Str) -> Booklet {
   var mistakes = Mistakes {}
-  lines = read_lines(text, edit mistakes)
+  plain_text = spaces.made_plain(text)
+  lines = read_lines(plain_text, edit mistakes)
   holes = read_holes(lines.filter(line => line.keyword == :holes), edit mistakes)
   box = read_box(lines.filter(line => line.keyword == :box), edit mistakes)
   names = read_names(lines.filter(line => line.keyword == :molecule), holes, edit mistakes)

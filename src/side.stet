@@ -3,6 +3,7 @@ import ./catalog { Known }
 import ./kit { Bond, Element, Holes, Model, Stick, order_in }
 import ./names { Names }
 import ./smiles
+import ./spaces
 
 pub const max_balls = 100_000
 
@@ -95,10 +96,10 @@ fn built_in_names() -> Text { Known.all.map(known => known.title).join(", ") }
 pub fn parse(text: Str, holes: Holes = Holes(), names: Names = Names()) -> Side {
   claim if succeeds { result.model.holes == holes }
 
-  Side.of(parse_terms(text, holes, names), holes)
+  Side.of(parse_terms(spaces.made_plain(text), holes, names), holes)
 }
 
-// Reads a side without laying it out.
+// Reads a side whose spaces are plain, without laying it out.
 pub fn parse_terms(text: Str, holes: Holes, names: Names) -> List<Term> {
   claim if succeeds { ball_count(result) <= max_balls }
 
