@@ -632,6 +632,22 @@ test "any lesson that's repeated k times takes at most k times the moves" {
     <= times * printed_moves(start, target, effort)
 }
 
+test "spares never add a move to a lesson, and repeating it k times takes at most k times as many" {
+  var rng = random.new(each(0..100))
+  (from, to) = plain.random_single_lesson(edit rng)
+  copies = 1 + rng.below(3)
+  (start, target) =
+    plain.with_spares(plain.repeated(from, copies), plain.repeated(to, copies), edit rng)
+  effort = rng.below(2)
+  moves = printed_moves(start, target, effort)
+  (ours, theirs) = (plain.without_spares(start, target), plain.without_spares(target, start))
+  expect moves <= if ours.is_empty() { 0 } else { printed_moves(ours, theirs, effort) }
+
+  times = 2 + rng.below(4)
+  expect printed_moves(plain.repeated(start, times), plain.repeated(target, times), effort)
+    <= times * moves
+}
+
 test "a card says when it needs more sticks" {
   expect rebuild(["2 [Na] + chlorine", "2 [Na]Cl"]) == 0
   expect Stdout.out.contains("Sticks: 1, and 1 more for the rebuild\n")

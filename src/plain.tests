@@ -1,6 +1,7 @@
 // Slow, obvious versions for the tests to compare with, and models to try them on.
 import random
 import ./kit { Element, HoleCount, Holes, Model, Stick }
+import ./side
 
 // Tries every way to give each ball an atom of its element.
 pub fn fewest_moves(start: Model, target: Model) -> Int {
@@ -169,6 +170,57 @@ pub fn random_single_lesson(edit rng: random.Rng) -> (Terms, Terms) {
   rng.shuffle(edit start)
   rng.shuffle(edit target)
   if rng.below(2) == 0 { (start, target) } else { (target, start) }
+}
+
+// Each is one molecule written in two ways. Some are in the rebuilds too.
+const spares: List<(Text, Text)> = [
+  ("water", "[OH2]"),
+  ("glucose", "OCC1OC(O)C(O)C(O)C1O"),
+  ("aspirin", "Aspirin"),
+  ("C1CC1O", "C1CC(O)1"),
+]
+
+// Adds the same molecules to both sides, anywhere among their terms.
+pub fn with_spares(take start: Terms, take target: Terms, edit rng: random.Rng) -> (Terms, Terms) {
+  for _ in 0..1 + rng.below(3) {
+    (name, other_name) = spares[rng.below(spares.size)]
+    count = 1 + rng.below(3)
+    start.insert(rng.below(start.size + 1), (count, name))
+    target.insert(rng.below(target.size + 1), (count, other_name))
+  }
+
+  (start, target)
+}
+
+// Says, for each molecule of a side, which one of the other side it's a spare with. The last two
+// that match are paired, then the two before them, and so on until one side has no more.
+pub fn spare_partners(terms: Terms, others: Terms) -> List<Size?> {
+  (ours, theirs) = (structures(terms), structures(others))
+  List.filled_by(ours.size, at => {
+    from_end = ours[at..].count(later => later == ours[at])
+    alike =
+      List.filled_by(theirs.size, other => Size(other)).filter(other => theirs[other] == ours[at])
+    if from_end <= alike.size { alike[alike.size - from_end] } else { none }
+  })
+}
+
+fn structures(terms: Terms) -> List<(List<Element>, List<List<Int>>)> {
+  terms.flat_map(((count, name)) => {
+    model = (side.parse(name) catch _ { panic("not a molecule") }).model
+    List.filled(count, (model.balls, bond_table(model)))
+  })
+}
+
+pub fn without_spares(terms: Terms, others: Terms) -> Terms {
+  partners = spare_partners(terms, others)
+  var rest = Terms(), first = 0
+  for (count, name) in terms {
+    left = partners[first..first + count].count(partner => partner is none)
+    if left > 0 { rest.push((left, name)) }
+    first += count
+  }
+
+  rest
 }
 
 pub fn repeated(terms: Terms, times: Int) -> Terms {
