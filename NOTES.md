@@ -11,7 +11,7 @@
 7. A card never claims to show how the real reaction happens.
 8. If k is the greatest number that divides every count, my lesson never takes more than k times the
    moves of the single lesson, which has each count divided by k. Rules 1 to 7 hold for a card of
-   copies too.
+   copies too, and for one that leaves spares untouched.
 9. No count that I can type makes the program run out of memory.
 10. The search doesn't begin, at any effort, if a side has more than 10000 balls of one element that
     has two or more holes. That goes by the table's holes, unless the table lacks the element or the
@@ -26,6 +26,7 @@
 16. Once a molecule's steps are done, it has exactly its bonds, and no later step touches its balls.
 17. The sticks on a card's "Sticks:" line, with any "more for the rebuild", are enough at every step.
 18. A lesson's card never depends on the booklet's other lessons.
+19. A lesson never takes more moves than it does without its spares.
 
 ## Other rules that a user would notice
 - A molecule is a common name or plain SMILES.
@@ -59,6 +60,9 @@
 - The old card's moves depend on the order that the molecules and their atoms are written in.
 - On a card of copies, the first copy has the first share of each term's molecules on each side, the
   second copy the second share, and so on. The old card is still the old module's for the whole.
+- Copies are of the card that the single lesson gets, which may leave its own spares untouched. They're
+  kept if the rest's card is no shorter. The untouched molecules are then the last of each copy.
+- The rest keeps its terms as they're written, with smaller counts. Terms that match aren't merged.
 - With thousands of molecules the search may stop before it has begun, and the card may be the old
   one.
 - A side's size is checked once all its molecules are read, and before the parts check. The start is

@@ -110,15 +110,20 @@ To save memory, no effort searches more than 10000 balls of one element that has
 In a booklet, that goes by the table's holes for each element whose usual ball is enough for the
 lesson.
 
-If the counts on both sides have a common divisor, the *single lesson* is searched too, at the same
+If the counts on both sides have a common divisor, the *single lesson* gets a card too, at the same
 effort. It has each count divided by the greatest such divisor, k. If k copies of its card take
 fewer moves than the card for the whole, the copies are printed. So "60 glucose" to
 "30 sucrose + 30 water" takes 30 times 8 moves. Copies of a shortest card needn't be the shortest,
-so they say that the search stopped early, unless they have no moves.
+so they say that the search stopped early, unless they have no moves. A molecule with no count has
+the count 1.
 
-Counts with no common divisor are only searched whole. So "61 glucose" to
-"30 sucrose + 30 water + glucose" may get a much longer card. A molecule with no count has the
-count 1.
+*Spares* are molecules that both sides have, as many as the side with fewer has. Molecules match if
+they have the same atoms in the same order, with the same bonds. So ethanol matches `CCO`, but not
+`OCC`. On each side the last ones are the spares, paired in order. The *rest* is the lesson without
+them, and it gets a card too, at the same effort. If that's shorter than both the card for the whole
+and any copies, the whole lesson is printed with its moves, and the spares are left untouched. So
+"61 glucose" to "30 sucrose + 30 water + glucose" also takes 240 moves. A shorter card might use a
+spare's balls, so this one says that the search stopped early, unless it has no moves.
 
 ## What's proved
 The proofs begin once each side has been read and laid out as named molecules of balls and sticks.
@@ -137,11 +142,14 @@ The moves of every card, whether it's new, old or made of copies:
 - The new card has no more moves than the old one. That one is made from Python's own matching, and
   has no move that another undoes. The Python glue is sent every ball and stick of the two sides.
 
-A repeated lesson:
+A repeated lesson, or one with spares:
 - k is the greatest number that divides every count, and the single lesson has each count divided by
   it. That the card takes at most k times the single lesson's moves is checked on every run.
-- Copies are only printed if they take fewer moves than the card for the whole lesson. They say that
-  the search stopped early, unless they have no moves. The old card is always the whole lesson's.
+- A lesson takes no more moves than the rest's own card. That putting the spares back adds no move is
+  checked on every run that does so. Finding the spares is only tested.
+- Copies or the rest's moves are only printed if they're fewer than those of the card for the whole
+  lesson. The card then says that the search stopped early, unless it has no moves. The old card is
+  always the whole lesson's.
 
 No side with more than 100000 balls is ever laid out, whatever its counts are.
 
@@ -179,8 +187,8 @@ A booklet, from the holes, the box and the lessons as they were read:
 - Python's parts check gives the right answer, and its matching pairs each ball with one atom of its
   own element and leaves none out. If not, the exit code is 3.
 - The search's matching does the same, or the program panics.
-- So does the matching for a card of copies, and that card takes exactly k times the single lesson's
-  moves, or the program panics.
+- So does the matching for a card of copies or with spares put back, and that card takes exactly k
+  times the single lesson's moves or exactly the rest's, or the program panics.
 
 It's proved that no card can be made without these checks, but not that they always pass.
 
@@ -193,6 +201,8 @@ It's proved that no card can be made without these checks, but not that they alw
 - The order among a molecule's pulls, and among its adds, and that the pulls it takes early are the
   next ones. Both are compared with a plain version.
 - That each copy has its own share of the molecules, and is rebuilt as the single lesson is.
+- Which molecules are spares, how they're paired and what the rest is. These are compared with a plain
+  version.
 - That a side is refused for its size just if it's too large, and with the right message.
 - That the search stops before its table of costs is too large. Memory was measured by hand: the
   largest sides take 55 to 125 MB at the usual effort, and the largest table 400 MB more.

@@ -7,11 +7,12 @@ import ./parts
 import ./repeats
 import ./search
 import ./side { Side }
+import ./spares { Rest }
 
 pub type Lesson {
   pub readonly card: Card,
   pub readonly old_card: Card,
-  pub readonly is_shortest: Bool,  // false for copies, and after a search that stopped early
+  pub readonly is_shortest: Bool,  // only if a search of the whole lesson ran to its end
 }
   // The card never takes more moves than the old one.
   claim @card.moves.size <= @old_card.moves.size
@@ -19,9 +20,26 @@ pub type Lesson {
 // Whether its card says so. One with no moves is the shortest, however far the search got.
 pub fn Lesson.stopped_early(self) -> Bool { not @is_shortest and not @card.moves.is_empty() }
 
-// Searches the whole lesson. If its counts have a common divisor, this also searches the single
-// lesson, and uses copies of that one's card if they take fewer moves.
+// `best` calls itself, so this is the call to name in a claim about the lesson that was asked for.
 pub fn Lesson.plan(start: Side, target: Side, max_work: Size) -> Lesson {
+  proved require start.model.holes == target.model.holes
+  claim if succeeds {
+    result.card.start == start.model and result.card.target == target.model
+  }
+
+  claim if succeeds {
+    any Lesson.best(from, to, work) returned found {
+      from == start and to == target and work == max_work and result == found
+    }
+  }
+
+  Lesson.best(start, target, max_work)
+}
+
+// Searches the whole lesson, and then plans the smaller ones that it's made of, each as if it had
+// been asked for. Copies of the single lesson's card are used if they take fewer moves, and the
+// rest's card if it takes fewer still.
+fn Lesson.best(start: Side, target: Side, max_work: Size) -> Lesson {
   proved require start.model.holes == target.model.holes
   claim if succeeds {
     result.card.start == start.model and result.card.target == target.model
@@ -42,19 +60,29 @@ pub fn Lesson.plan(start: Side, target: Side, max_work: Size) -> Lesson {
   // Repeating a lesson k times never takes more than k times the moves.
   spec k = repeats.copy_count(start, target)
   claim if succeeds and k > 1 {
-    any Lesson.search(from, to, _) returned found {
-      from == repeats.single(start, k).model
-        and to == repeats.single(target, k).model
+    any Lesson.best(from, to, _) returned found {
+      from == repeats.single(start, k)
+        and to == repeats.single(target, k)
         and result.card.moves.size <= k * found.card.moves.size
     }
   }
 
+  // A lesson never takes more moves than it does without its spares.
+  claim if succeeds and not result.card.moves.is_empty() and Rest.of(start, target) is some(rest) {
+    any Lesson.best(from, to, _) returned found {
+      from == rest.start and to == rest.target and result.card.moves.size <= found.card.moves.size
+    }
+  }
+
   claim before Lesson.search(_, _, work) { work == max_work }
+
+  // Where there are no spares, only the whole lesson and the single one are searched.
   claim before Lesson.search(from, to, _) {
     (from == start.model and to == target.model)
+      or Rest.of(start, target) is not none
       or (k > 1
-        and from == repeats.single(start, k).model
-        and to == repeats.single(target, k).model)
+        and ((from == repeats.single(start, k).model and to == repeats.single(target, k).model)
+          or Rest.of(repeats.single(start, k), repeats.single(target, k)) is not none))
   }
 
   // It only fails as a search does, and any parts that differ are those of the whole lesson.
@@ -66,24 +94,40 @@ pub fn Lesson.plan(start: Side, target: Side, max_work: Size) -> Lesson {
       and parts.are_listed(found.mismatches, start.model, target.model)
   }
 
-  whole = Lesson.search(start.model, target.model, max_work)
+  var lesson = Lesson.search(start.model, target.model, max_work)
   copies = repeats.copy_count(start, target)
-  if copies <= 1 { return whole }
+  if copies > 1 {
+    (one_start, one_target) = (repeats.single(start, copies), repeats.single(target, copies))
+    proof repeats.a_single_lesson_is_not_repeated(start, target, one_start, one_target)
+    single = Lesson.best(one_start, one_target, max_work)
+    lesson.use_if_shorter(
+      repeats.copied(single.card.matching, start, target, copies),
+      copies * single.card.moves.size,
+    )
+  }
 
-  single = Lesson.search(
-    repeats.single(start, copies).model,
-    repeats.single(target, copies).model,
-    max_work,
-  )
-  moves = copies * single.card.moves.size
-  if moves >= whole.card.moves.size { return whole }
+  if not lesson.card.moves.is_empty() and Rest.of(start, target) is some(rest) {
+    card = Lesson.best(rest.start, rest.target, max_work).card
+    lesson.use_if_shorter(rest.with_spares(card.matching), card.moves.size)
+  }
 
-  card =
-    Card(start.model, target.model, repeats.copied(single.card.matching, start, target, copies))
-  if card.moves.size != moves { panic("each copy takes the single lesson's moves") }
+  lesson
+}
 
-  // Copies of a shortest card needn't be the shortest, since a shorter one may mix their balls.
-  Lesson { card, old_card: whole.old_card, is_shortest: false }
+// `matching` was made from a smaller lesson's, and takes `moves`.
+fn Lesson.use_if_shorter(edit self, matching: Matching, moves: Int) {
+  proved require @card.start.holes == @card.target.holes
+
+  if moves >= @card.moves.size { return }
+  card = Card(@card.start, @card.target, matching)
+  if card.moves.size != moves {
+    panic("each copy takes the single lesson's moves, and a spare none")
+  }
+
+  @card = card
+
+  // A still shorter card may mix the balls of two copies, or use those of a spare.
+  @is_shortest = false
 }
 
 fn Lesson.search(start: Model, target: Model, max_work: Size) -> Lesson {

@@ -52,3 +52,36 @@ test "a repeated lesson's card is the one for the whole, unless copies take fewe
 
   expect kept > 10 and copied > 10
 }
+
+test "a lesson has the rest's moves just if they're fewer than it would otherwise take" {
+  var rng = random.new(7), kept = 0, shortened = 0
+  for _ in 0..100 {
+    (ours, theirs) = plain.random_single_lesson(edit rng)
+    (from, to) = plain.with_spares(ours, theirs, edit rng)
+    max_work = rng.below(200_000)
+    (start, target) = (side.parse(plain.written(from)), side.parse(plain.written(to)))
+    whole = Lesson.search(start.model, target.model, max_work)
+    rest = Rest.of(start, target) else panic("it has spares")
+    own = Lesson.plan(rest.start, rest.target, max_work).card
+    lesson = Lesson.plan(start, target, max_work)
+    if own.moves.size < whole.card.moves.size {
+      expect lesson.card.matching == rest.with_spares(own.matching)
+      expect lesson.old_card == whole.old_card and not lesson.is_shortest
+      shortened += 1
+    } else {
+      expect lesson == whole
+      kept += 1
+    }
+  }
+
+  expect kept > 10 and shortened > 10
+}
+
+test "copies leave their own spares alone, and are kept if the rest's card is no shorter" {
+  max_work = 1_000_000
+  single = Lesson.plan(side.parse("4 fructose"), side.parse("3 glucose + fructose"), max_work)
+  (start, target) = (side.parse("8 fructose"), side.parse("6 glucose + 2 fructose"))
+  expect single.card.moves.size == 12
+  expect Lesson.plan(start, target, max_work).card.matching
+    == repeats.copied(single.card.matching, start, target, 2)
+}

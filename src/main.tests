@@ -639,13 +639,15 @@ test "spares never add a move to a lesson, and repeating it k times takes at mos
   (start, target) =
     plain.with_spares(plain.repeated(from, copies), plain.repeated(to, copies), edit rng)
   effort = rng.below(2)
-  moves = printed_moves(start, target, effort)
   (ours, theirs) = (plain.without_spares(start, target), plain.without_spares(target, start))
-  expect moves <= if ours.is_empty() { 0 } else { printed_moves(ours, theirs, effort) }
+  expect printed_moves(start, target, effort) <= printed_moves(ours, theirs, effort)
 
+  var divisor = 0
+  for (count, _) in start + target { divisor = divisor.gcd(count) }
+  single = printed_moves(plain.divided(start, divisor), plain.divided(target, divisor), effort)
   times = 2 + rng.below(4)
   expect printed_moves(plain.repeated(start, times), plain.repeated(target, times), effort)
-    <= times * moves
+    <= times * divisor * single
 }
 
 test "a card says when it needs more sticks" {
@@ -729,6 +731,11 @@ test "different parts are counted for the whole of a repeated lesson" {
   expect Log.lines[0].ends_with("but O is 6 in the start and 3 in the target")
 }
 
+test "different parts are counted with the spares" {
+  expect rebuild(["2 water", "water + hydrogen"]) == 1
+  expect Log.lines[0].ends_with("but O is 2 in the start and 1 in the target")
+}
+
 test "a mistake in a molecule says which side it's on" {
   expect rebuild(["water", "C#O"]) == 2 and Stdout.out == ""
   expect Log.lines == [
@@ -780,6 +787,13 @@ test "a wrong answer from the old module about the single lesson gives no card" 
   OldModule.match_atoms.answer_next([0, 1, 2, 3, 4, 5])
   OldModule.match_atoms.answer_next([1, 0, 2])
   expect rebuild(["2 water", "2 water"]) == 3 and Stdout.out == ""
+}
+
+test "a wrong answer from the old module about the rest gives no card" {
+  OldModule.check_parts.answer_next([])
+  OldModule.check_parts.answer_next([Mismatch { element: "N", in_start: 2, in_target: 1 }])
+  expect rebuild(["nitrogen + water", "2 [N] + water"]) == 3 and Stdout.out == ""
+  expect Log.lines == ["rebuild: the old module's parts check is wrong"]
 }
 
 test "sides with the same balls aren't told that they differ, even if the old module says so" {

@@ -227,4 +227,8 @@ pub fn repeated(terms: Terms, times: Int) -> Terms {
   terms.map(((count, name)) => (count * times, name))
 }
 
+pub fn divided(terms: Terms, divisor: Int) -> Terms {
+  terms.map(((count, name)) => (count / divisor, name))
+}
+
 pub fn written(terms: Terms) -> Text { terms.map(((count, name)) => "{count} {name}").join(" + ") }

@@ -50,6 +50,31 @@ pub fn single(whole: Side, copies: Size) -> Side {
   Side.of(terms, whole.model.holes)
 }
 
+// `from` and `to` are the sides of the single lesson.
+pub proof fn a_single_lesson_is_not_repeated(start: Side, target: Side, from: Side, to: Side) {
+  spec k = copy_count(start, target)
+
+  require k > 0
+  require from.terms == start.terms.map(term => Term { ..term, count: term.count / k })
+  require to.terms == target.terms.map(term => Term { ..term, count: term.count / k })
+
+  claim copy_count(from, to) == 1
+
+  // A divisor of its counts, times k, divides the whole lesson's.
+  spec again = copy_count(from, to)
+  prove again > 0
+  prove every at, term in start.terms {
+    from.terms[at].count % again == 0 and term.count == k * from.terms[at].count
+  }
+
+  prove every at, term in target.terms {
+    to.terms[at].count % again == 0 and term.count == k * to.terms[at].count
+  }
+
+  prove divides(again * k, start.terms) and divides(again * k, target.terms)
+  prove k % (again * k) == 0
+}
+
 // Matches each copy's balls as `matching` does the single lesson's.
 pub fn copied(matching: Matching, start: Side, target: Side, copies: Size) -> Matching {
   var atom_of = List<Size>.filled(start.model.balls.size, 0)

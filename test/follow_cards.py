@@ -213,6 +213,11 @@ for start, target in TOO_LARGE:
 assert follow("60 glucose", "30 sucrose + 30 water") == (240, False)
 assert follow("40 salicylic acid + 40 CC(=O)OC(C)=O", "40 aspirin + 40 acetic acid") == (160, False)
 
+# Spares add no moves. The last has the most balls that a side may.
+assert follow("61 glucose", "30 sucrose + 30 water + glucose") == (240, False)
+assert follow("4166 glucose + 8 hydrogen",
+              "8 hydrogen + 2082 sucrose + 2082 water + 2 glucose") == (2082 * 8, False)
+
 # These have the most balls that a side may, and the second has the greatest effort too.
 assert follow("20000 hydrogen + 20000 water", "20000 water + 20000 hydrogen") == (0, True)
 assert follow("99999 [C] + [C]", "50000 [C][C]", "--effort", "1000000000") == (50000, False)
