@@ -763,6 +763,92 @@ test "a textbook equation that balances as SMILES gets its card, with warnings" 
     """
 }
 
+// Each has its formula if it's to be warned of.
+const lookalikes: List<(Text, Text?)> = [
+  ("C", "CH4"),
+  ("CO", "CH4O"),
+  ("OC", "CH4O"),
+  ("Cl", "HCl"),
+  ("CCl", "CH3Cl"),
+  ("ClC", "CH3Cl"),
+  ("COS", "CH4OS"),
+  ("NOBr", "H2BrNO"),
+  ("P", "H3P"),
+  ("CCO", none),
+  ("OCO", none),
+  ("ClCCl", none),
+  ("C=O", none),
+  ("C-O", none),
+  ("C(O)", none),
+  ("C1NO1", none),
+  ("ICl", none),
+  ("FOCl", none),
+  ("[C]", none),
+  ("[CH4]", none),
+]
+
+// Returns the two sides of a lesson, which have the same molecules, and the warnings that it needs.
+fn lesson_of_lookalikes(names: [Text], edit rng: random.Rng) -> (Text, Text, List<Text>) {
+  var start = List.filled_by(1 + rng.below(4), _ => lookalikes[rng.below(lookalikes.size)])
+  start.push((names[rng.below(names.size)], none))
+  var target = copy start
+
+  // One molecule is only written as SMILES in the target.
+  start.push(("ammonia", none))
+  target.push(("N", "H3N"))
+  rng.shuffle(edit target)
+  var expected = List<Text>()
+  for (text, formula) in start + target {
+    if formula is some(known) { expected.push_unique("{text} was read as {known}") }
+  }
+
+  (
+    start.map(((text, _)) => "2 {text}").join(" + "),
+    target.map(((text, _)) => "2{text}").join("+"),
+    expected,
+  )
+}
+
+test "each SMILES that looks like a formula is warned of once, in the order written" {
+  var rng = random.new(each(0..100))
+  (start, target, expected) = lesson_of_lookalikes(["methane", "WATER"], edit rng)
+  expect rebuild(["--effort", "0", start, target]) == 0
+  expect Log.lines.map(line => "{line}") == expected.map(warning => "rebuild: {warning}")
+}
+
+test "each line of a booklet gets its own warnings, and using a name gets none" {
+  var rng = random.new(each(0..100))
+  var file = "molecule co: C\n" + water_lesson
+  var expected: List<Text> = ["rebuild: line 1: C was read as CH4"]
+  for line in 3..=7 {
+    if rng.below(2) == 0 {
+      (text, formula) = lookalikes[rng.below(lookalikes.size)]
+      file.add("molecule unused {line}: {text}\n")
+      if formula is some(known) {
+        expected.push("rebuild: line {line}: {text} was read as {known}")
+      }
+    } else {
+      (start, target, own) = lesson_of_lookalikes(["methanol", "Co"], edit rng)
+      file.add("lesson Any: {start} -> {target}\n")
+      for warning in own { expected.push("rebuild: line {line}: {warning}") }
+    }
+  }
+
+  expect rebuild_booklet(file, ["--effort", "0"]) == 0
+  expect Log.lines.map(line => "{line}") == expected
+}
+
+test "sides that are refused get no warning" {
+  (target, exit_code) = each(("CO", 1), ("CH4", 2), ("99999 C", 2))
+  expect rebuild(["C", target]) == exit_code and Log.lines.size == 1
+}
+
+test "a booklet that's refused gets no warning, even for its good lines" {
+  (line, exit_code) = each(("lesson B: C -> CO", 1), ("box: 1 C", 1), ("nonsense", 2))
+  expect rebuild_booklet("molecule gas: CO\nlesson A: C -> C\n{line}") == exit_code
+  expect Log.lines.size == 1
+}
+
 test "different parts are counted for the whole of a repeated lesson" {
   expect rebuild(["3 hydrogen + 3 oxygen", "3 water"]) == 1
   expect Log.lines[0].ends_with("but O is 6 in the start and 3 in the target")
