@@ -56,6 +56,8 @@
 - `CO`, `NO` and `C` are good SMILES, for methanol, hydroxylamine and methane. The message about
   different balls gives each SMILES text's formula once, in the order written, the start's first. So
   `CO` and `OC` both get one. If both sides have only built-in names, it gives just the counts.
+- A single card's warnings come once it has been found, just before it's printed. A text that's on both
+  sides gets one.
 - The same arguments always give the same card.
 - The old card's moves depend on the order that the molecules and their atoms are written in.
 - On a card of copies, the first copy has the first share of each term's molecules on each side, the
@@ -82,6 +84,8 @@ In a booklet:
   any count from 0 up, and a metal that `holes` doesn't list. With no `box`, every lesson fits.
 - Messages are in the order of the lines, and a line gets one, for its first mistake. Of two lines
   that clash, the later has the mistake.
+- All the warnings come before the first card. A `molecule` line gets its warning even if no lesson
+  uses the name, and a lesson gets none for using it.
 - A line isn't blamed for using a name whose SMILES is wrong, or an element whose item in `holes` is.
 - A built-in molecule that needs more holes is a mistake on each line that uses it.
 - A lesson whose sides have different balls isn't also compared with the box.

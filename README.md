@@ -51,6 +51,13 @@ read, so `CO` is methanol, and the card shows each molecule's formula for you to
 sides have different balls, the message gives the formula of each molecule that was written in
 SMILES. An atom in brackets gets no unwritten hydrogens, so carbon monoxide is `[C]=O`.
 
+SMILES that has only letters, writes no element twice and gets unwritten hydrogens may have been meant
+as a formula. Each such text gets one warning on standard error, such as
+`rebuild: CO was read as CH4O`, and the card is still printed. So `C`, `CO` and `Cl` are warned of, but
+not `CCO`, `C=O`, `ICl`, `[C]` or a name. The rule can't know what you meant. It warns of `CO` even if
+you did mean methanol, and says nothing if you write `C=O` for carbon monoxide or `OCO` for carbon
+dioxide, though both get hydrogens. Input that's refused gets no warnings.
+
 | Holes | Balls |
 |-|-|
 | 1 | H, F, Cl, Br, I, Na, K |
@@ -86,6 +93,8 @@ written.
   `3 2-propanol`. It can't be given twice, have `+` or `>`, or read as SMILES or as a count and a
   molecule, like `CO` or `2 butane`.
 - `lesson`, at least once, gives a title and two sides. A name or a title runs to the first colon.
+
+Each `lesson` or `molecule` line gets its own warnings, as in `rebuild: line 2: C was read as CH4`.
 
 The booklet ends with a summary, which also lists any lessons whose search stopped early:
 
@@ -208,7 +217,7 @@ It's proved that no card can be made without these checks, but not that they alw
   largest sides take 55 to 125 MB at the usual effort, and the largest table 400 MB more.
 - Reading the two sides. Random molecules are read back from their SMILES. Each name's bonds are
   compared with a structure that's written by hand in test/textbook.py, so a new name needs one.
-- That every Unicode space is read as a plain one.
+- That every Unicode space is read as a plain one, and which SMILES is warned of.
 - That the program's table of holes is the one above.
 - Reading a booklet's file, and the summary's other lines. That every line with a mistake and every
   refused lesson gets the right message and exit code.

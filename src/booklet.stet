@@ -5,8 +5,9 @@ import ./side { Side, Term, ball_count, max_balls }
 import ./smiles
 import ./spaces
 import ./stock { Stock }
+import ./warnings
 
-pub data Booklet { holes: Holes, box: Stock?, entries: List<Entry> }
+pub data Booklet { holes: Holes, box: Stock?, entries: List<Entry>, warnings: List<Text> }
 
 // A lesson as it's written. Its sides are only laid out when they're asked for, so that many
 // lessons with large counts don't use up the memory.
@@ -65,7 +66,8 @@ pub fn parse(text: Str) -> Booklet {
   lines = read_lines(plain_text, edit mistakes)
   holes = read_holes(lines.filter(line => line.keyword == :holes), edit mistakes)
   box = read_box(lines.filter(line => line.keyword == :box), edit mistakes)
-  names = read_names(lines.filter(line => line.keyword == :molecule), holes, edit mistakes)
+  molecules = lines.filter(line => line.keyword == :molecule)
+  names = read_names(molecules, holes, edit mistakes)
 
   lessons = lines.filter(line => line.keyword == :lesson)
   var entries = List<Entry>()
@@ -77,7 +79,27 @@ pub fn parse(text: Str) -> Booklet {
     mistakes.by_line.keys().sorted().map(line => about_line(line, mistakes.by_line[line]))
   if lessons.is_empty() { messages.push("the file has no lesson") }
   if not messages.is_empty() { fail BadFile { messages } }
-  Booklet { holes, box, entries }
+  Booklet { holes, box, entries, warnings: line_warnings(molecules, names, entries) }
+}
+
+// They're in the order of the lines.
+fn line_warnings(molecules: [Line], names: Names, entries: [Entry]) -> List<Text> {
+  var found = List<(Size, Text)>()
+  for line in molecules {
+    named = names.find(line.label) else panic("each molecule's line has added its name")
+    if warnings.of_smiles(line.value, named.model) is some(warning) {
+      found.push((line.number, warning))
+    }
+  }
+
+  for entry in entries {
+    for warning in warnings.of_lesson(entry.start_terms, entry.target_terms) {
+      found.push((entry.line, warning))
+    }
+  }
+
+  found.sort_by_int(((line, _)) => line)
+  found.map(((line, warning)) => about_line(line, warning))
 }
 
 fn read_lines(text: Str, edit mistakes: Mistakes) -> List<Line> {

@@ -16,6 +16,7 @@ import ./side { Side }
 import ./steps
 import ./stock { Stock }
 import ./summary { Outcome }
+import ./warnings
 
 const work_per_effort = 1_000_000
 
@@ -42,6 +43,10 @@ table Trouble     | exit_code: u8 {
 }
 
 type Failure { trouble: Trouble, messages: List<Text> }
+
+fn report(messages: [Text]) {
+  for message in messages { Log.line("rebuild: {system.unquoted_line(message)}") }
+}
 
 fn read_side(name: Str, text: Str) -> Side {
   side.parse(text) catch e {
@@ -110,6 +115,9 @@ fn print_card(start_text: Str, target_text: Str, effort: Effort) {
   start = read_side("START", start_text)
   target = read_side("TARGET", target_text)
   lesson = plan(start, target, effort)
+
+  // This waits for the parts check, since sides that are refused get no warnings.
+  report(warnings.of_lesson(start.terms, target.terms))
   io.write_stdout(layout.text(Sheet.of(start, target, lesson))) catch e {
     fail Failure { trouble: :no_card, messages: ["the card is incomplete: {e}"] }
   }
@@ -188,6 +196,7 @@ fn print_booklet(book: Booklet, effort: Effort) {
   claim fails == (Lesson.plan failed _ or io.write_stdout failed _)
   claim before summary.text(_, _) { not Lesson.plan failed _ and not io.write_stdout failed _ }
 
+  report(book.warnings)
   smallest = book.smallest_box()
   var outcomes = List<Outcome>()
   for at, entry in book.entries {
@@ -275,7 +284,7 @@ fn main() -> u8 {
   }
 
   run(options) catch failure {
-    for message in failure.messages { Log.line("rebuild: {system.unquoted_line(message)}") }
+    report(failure.messages)
     return failure.trouble.exit_code
   }
 

@@ -30,9 +30,7 @@ pub fn describe(found: DifferentParts) -> Text {
 pub fn explain_smiles(start: Side, target: Side) -> Text {
   var readings = Set<Text>()
   for term in start.terms + target.terms {
-    if not term.is_built_in {
-      readings.add("{term.name} was read as {side.formula(term.model.balls)}")
-    }
+    if term.source != :built_in_name { readings.add(side.was_read_as(term.name, term.model)) }
   }
 
   if readings.is_empty() { return "" }

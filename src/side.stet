@@ -21,8 +21,10 @@ pub spec fn sticks_in(molecules: [Molecule], stick: Stick) -> Int {
   molecules.sum(molecule => order_in(molecule.bonds, stick))
 }
 
+pub type Source = built_in_name | own_name | smiles
+
 // A molecule as it was written, with its count.
-pub data Term { count: Size, name: Text, is_built_in: Bool, model: Frozen<Model> }
+pub data Term { count: Size, name: Text, source: Source, model: Frozen<Model> }
   where count > 0, model.balls.size > 0
 
 pub spec fn ball_count(terms: [Term]) -> Int {
@@ -200,7 +202,7 @@ fn parse_term(term: Str, holes: Holes, names: Names) -> Term {
 fn term_of(count: Size, name: Str, holes: Holes, names: Names) -> Term {
   // Names ignore case, but a molecule that's named "co" mustn't capture the SMILES CO.
   if names.find(name) is some(own) and not smiles.is_smiles(name) {
-    return Term { count, name: own.title, is_built_in: false, model: own.model }
+    return Term { count, name: own.title, source: :own_name, model: own.model }
   }
 
   known = catalog.find(name)
@@ -212,7 +214,7 @@ fn term_of(count: Size, name: Str, holes: Holes, names: Names) -> Term {
   Term {
     count,
     name: known?.title else name,
-    is_built_in: known is not none,
+    source: if known is none { :smiles } else { :built_in_name },
     model: Frozen.of(model),
   }
 }
@@ -231,6 +233,8 @@ fn begins_a_symbol(letter: u8) -> Bool {
 
 // `text` is all digits, so this is only none for a count that's too large to hold.
 fn parse_count(text: Str) -> Size? { Size.of(try text.to_int()) }
+
+pub fn was_read_as(text: Str, model: Model) -> Text { "{text} was read as {formula(model.balls)}" }
 
 // Returns a formula such as C2H6O.
 pub fn formula(balls: [Element]) -> Text {

@@ -66,20 +66,28 @@ SHORT_OF_STICKS = [
     ("50000 [H] + 25000 chlorine", "25000 hydrogen + 50000 [Cl]"),
 ]
 
+# These are the only SMILES above that look like formulas and get unwritten hydrogens.
+READ_AS = {"CCl": "CH3Cl", "CBr": "CH3Br", "CI": "CH3I"}
+
 
 def rebuild(*arguments):
     return subprocess.run([os.environ["PROGRAM"], *arguments], capture_output=True, text=True)
 
 
-def card_for(*arguments):
+def card_for(*arguments, warnings):
     done = rebuild(*arguments)
-    assert (done.returncode, done.stderr) == (0, ""), done
+    assert (done.returncode, done.stderr) == (0, warnings), done
     return done.stdout
 
 
 def names_in(side):
     terms = [re.fullmatch(r"(?:(\d+) )?(.+)", term).groups() for term in side.split(" + ")]
     return [name for count, name in terms for _ in range(int(count or 1))]
+
+
+def warnings_for(start, target, where=""):
+    return "".join(f"rebuild: {where}{name} was read as {READ_AS[name]}\n"
+                   for name in dict.fromkeys(names_in(start) + names_in(target)) if name in READ_AS)
 
 
 def read_model(card, heading, side):
@@ -141,7 +149,7 @@ def check_heading(card, title, balls, sticks_at_start, sticks_at_end):
 
 def follow(start, target, *options):
     """Returns the number of moves, and whether the card says that none is shorter."""
-    card = card_for(*options, start, target)
+    card = card_for(*options, start, target, warnings=warnings_for(start, target))
     moves, _, _ = follow_card(card, start, target, HOLES)
     return moves, "No card can take fewer moves." in card
 
@@ -185,7 +193,9 @@ def follow_booklet(lessons, holes, *options):
         for start, target in lessons:
             print(f"lesson Any: {start} -> {target}", file=file)
 
-    pages, summary = card_for(*options, "--booklet", "kit.txt").split("Lessons: ")
+    warnings = "".join(warnings_for(*lesson, f"line {n}: ") for n, lesson in enumerate(lessons, 2))
+    booklet = card_for(*options, "--booklet", "kit.txt", warnings=warnings)
+    pages, summary = booklet.split("Lessons: ")
     cards = re.split(r"Lesson \d+: Any\n\n", pages)[1:]
     moves, old_moves, box = 0, 0, Counter()
     for card, (start, target) in zip(cards, lessons, strict=True):
