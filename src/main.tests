@@ -1,6 +1,7 @@
 import random
+import sim
 import system { FakeDisk, FakeEnv, FakeLog, FakeStdout }
-import ./old_module { OldModule }
+import ./old_module { OldModel, OldModule }
 import ./parts { Mismatch }
 import ./plain { Terms }
 
@@ -1653,6 +1654,37 @@ test "a wrong answer from the old module ends a booklet before that lesson" {
   expect rebuild_booklet(water_lesson.repeat(3)) == 3
   expect Stdout.out.lines().count(line => line.starts_with("Lesson")) == 1
   expect Log.lines == ["rebuild: line 2: the old module's matching is wrong"]
+}
+
+// Panics, as a call does if Python's process is lost, in one operation on sides of one size. It's
+// otherwise right about any two sides that have their balls in the same order.
+type LostModule { in_parts_check: Bool, ball_count: Size }
+
+LostModule is OldModule {
+  fn check_parts(self, start: [Text], _target: [Text]) -> List<Mismatch> {
+    if @in_parts_check and start.size == @ball_count { panic("the process ended") }
+    []
+  }
+
+  fn match_atoms(self, start: OldModel, _target: OldModel) -> List<Size> {
+    if start.elements.size == @ball_count { panic("the process ended") }
+    List.filled_by(start.elements.size, atom => Size(atom))
+  }
+}
+
+test "whichever call gets no answer, that's the message, with exit code 3 and no summary" {
+  sim.allow_panics(2)
+  (start, target) = ("4 nitrogen + 2 water", "8 [N] + 2 water")
+
+  // These are the whole lesson, the single one, its rest, that one's single lesson and the rest.
+  ball_count = each(14, 7, 4, 2, 8)
+  with OldModule = LostModule { in_parts_check: each(true, false), ball_count } {
+    expect seen(rebuild([start, target])) == (3, "", ["rebuild: the old module gave no answer"])
+
+    expect rebuild_booklet("{water_lesson}lesson Lost: {start} -> {target}\n{water_lesson}") == 3
+    expect Stdout.out.lines().count(line => line.starts_with("Lesson")) == 1
+    expect Log.lines == ["rebuild: line 2: the old module gave no answer"]
+  }
 }
 
 test "a booklet that can't be written is reported" {
