@@ -139,7 +139,7 @@ fn Lesson.search(start: Model, target: Model, max_work: Size) -> Lesson {
 
   // The old card has Python's own matching, for these two models.
   claim if succeeds {
-    last OldModule.match_atoms returned atom_of and result.old_card.matching.atom_of == atom_of
+    any OldModule.match_atoms(_, _) returned atom_of { result.old_card.matching.atom_of == atom_of }
   }
 
   claim before OldModule.match_atoms(from, to) {
@@ -153,6 +153,7 @@ fn Lesson.search(start: Model, target: Model, max_work: Size) -> Lesson {
   }
 
   // The parts check is as `checked_matching` has it.
+  claim OldModule.check_parts.calls.size <= 1 and OldModule.match_atoms.calls.size <= 1
   claim before OldModule.check_parts(from, to) {
     old_module.are_symbols(from, start) and old_module.are_symbols(to, target)
   }
@@ -163,14 +164,16 @@ fn Lesson.search(start: Model, target: Model, max_work: Size) -> Lesson {
   }
 
   claim if fails WrongPartsCheck(_) {
-    last OldModule.check_parts returned mismatches
-      and mismatches != parts.differences(start, target)
+    any OldModule.check_parts(_, _) returned mismatches {
+      mismatches != parts.differences(start, target)
+    }
   }
 
   claim if fails WrongMatching(_) {
     parts.are_same(start, target)
-      and last OldModule.match_atoms returned atom_of
-      and every right: Matching { right.atom_of != atom_of or not right.fits(start, target) }
+      and any OldModule.match_atoms(_, _) returned atom_of {
+        every right: Matching { right.atom_of != atom_of or not right.fits(start, target) }
+      }
   }
 
   old_card = Card(start, target, old_module.checked_matching(start, target))

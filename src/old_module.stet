@@ -31,16 +31,17 @@ pub spec fn describes(sent: OldModel, model: Model) -> Bool {
 pub fn checked_matching(start: Model, target: Model) -> Matching {
   claim if succeeds { result.fits(start, target) }
   claim if succeeds {
-    last OldModule.match_atoms returned atom_of and result.atom_of == atom_of
+    any OldModule.match_atoms(_, _) returned atom_of { result.atom_of == atom_of }
   }
 
+  claim OldModule.check_parts.calls.size <= 1 and OldModule.match_atoms.calls.size <= 1
   claim before OldModule.check_parts(from, to) {
     are_symbols(from, start) and are_symbols(to, target)
   }
 
   claim before OldModule.match_atoms(from, to) { describes(from, start) and describes(to, target) }
   claim before OldModule.match_atoms(_, _) {
-    last OldModule.check_parts returned mismatches and mismatches.is_empty()
+    any OldModule.check_parts(_, _) returned mismatches { mismatches.is_empty() }
   }
 
   // Only sides with the same balls get past the parts check, and only others are told they differ.
@@ -51,14 +52,16 @@ pub fn checked_matching(start: Model, target: Model) -> Matching {
 
   // Python is only blamed for an answer that's wrong.
   claim if fails WrongPartsCheck(_) {
-    last OldModule.check_parts returned mismatches
-      and mismatches != parts.differences(start, target)
+    any OldModule.check_parts(_, _) returned mismatches {
+      mismatches != parts.differences(start, target)
+    }
   }
 
   claim if fails WrongMatching(_) {
     parts.are_same(start, target)
-      and last OldModule.match_atoms returned atom_of
-      and every right: Matching { right.atom_of != atom_of or not right.fits(start, target) }
+      and any OldModule.match_atoms(_, _) returned atom_of {
+        every right: Matching { right.atom_of != atom_of or not right.fits(start, target) }
+      }
   }
 
   old_start = to_old(start)
