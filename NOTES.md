@@ -20,8 +20,9 @@
     balls' holes.
 12. The smallest box fits every lesson, and with one ball or stick fewer it doesn't.
 13. Every rule for cards holds in a booklet too.
-14. A booklet only breaks off after a failed write or a wrong answer from the old module. It then has
-    no summary, and the exit code is 3.
+14. A booklet only breaks off after a failed write, or if the old module gives a wrong answer or none.
+    It then has no summary, and the exit code is 3. This doesn't cover killing the program or its
+    runtime's helper process (see README.md).
 15. Putting a card's steps in order never changes which moves it has.
 16. Once a molecule's steps are done, it has exactly its bonds, and no later step touches its balls.
 17. The sticks on a card's "Sticks:" line, with any "more for the rebuild", are enough at every step.
@@ -67,6 +68,8 @@
 - The rest keeps its terms as they're written, with smaller counts. Terms that match aren't merged.
 - With thousands of molecules the search may stop before it has begun, and the card may be the old
   one.
+- An exception in the old module counts as no answer too. If its process is lost between two calls, a
+  new one is started and the run goes on.
 - A side's size is checked once all its molecules are read, and before the parts check. The start is
   read first.
 

@@ -73,7 +73,10 @@ here and in a booklet's file.
 
 The exit code is 1 if the sides have different balls, 2 for a mistake in the arguments or a side
 that's too large, and 3 if the old module's parts check or matching is wrong, or the card can't be
-written.
+written. It's also 3 if the old module's process is lost during a call. The last message then says
+"the old module gave no answer", after the runtime's own report. Two losses are beyond the program's
+reach, since the runtime ends it. One is Python's process as it first starts, with exit code 2. The
+other is the runtime's helper process that starts Python, which can give exit code 101.
 
 ## A booklet for your own kit
 `tmp/main --booklet kit.txt` prints a card for each lesson in a file. `--effort` applies to each.
@@ -177,8 +180,8 @@ The parts check, for a single card:
 - Sides with different balls get no card, and sides with the same balls are never told they differ.
 - The message names every element that differs and no other, with its true count on each side. The
   formulas that follow, and copying it to standard error, are only tested.
-- If both sides can be read and aren't too large, and Python's answers are right, sides with
-  different balls get that message, and others get a card unless it can't be written.
+- If both sides can be read and aren't too large, no call to Python breaks off and its answers are
+  right, sides with different balls get that message, and others get a card unless it can't be written.
 
 A booklet, from the holes, the box and the lessons as they were read:
 - Nothing is searched or printed unless every lesson has the same balls on both sides and fits the
@@ -189,8 +192,8 @@ A booklet, from the holes, the box and the lessons as they were read:
 - At no step does a card need more balls or sticks than the box has, or more holes than your balls.
 - The smallest box is enough for every card, and with a ball or a stick fewer it isn't. Writing it
   out is only tested.
-- Once the printing has begun, it only fails after a wrong answer from Python or a failed write, and
-  no summary follows. That the exit code is then 3 is only tested.
+- Once the printing has begun, it only fails after a failed write, a wrong answer from Python or a call
+  to it that breaks off, and no summary follows. That the exit code is then 3 is only tested.
 
 ## What's checked on every run
 - Python's parts check gives the right answer, and its matching pairs each ball with one atom of its
@@ -229,3 +232,5 @@ It's proved that no card can be made without these checks, but not that they alw
   follows the built program's cards step by step.
 - That the old Python module matches by its rule. It's compared with a plain version, through the
   glue, on random models.
+- That losing Python's process during a call gives its message and exit code. A script kills the real
+  one, and a fake fails at each call in turn.

@@ -2,7 +2,7 @@
 import ./card { Card }
 import ./kit { Model }
 import ./matching { Matching }
-import ./old_module { DifferentParts, OldModule, WrongMatching, WrongPartsCheck }
+import ./old_module { DifferentParts, NoAnswer, OldModule, WrongMatching, WrongPartsCheck }
 import ./parts
 import ./repeats
 import ./search
@@ -139,7 +139,9 @@ fn Lesson.search(start: Model, target: Model, max_work: Size) -> Lesson {
 
   // The old card has Python's own matching, for these two models.
   claim if succeeds {
-    any OldModule.match_atoms(_, _) returned atom_of { result.old_card.matching.atom_of == atom_of }
+    any OldModule.match_atoms(_, _) returned :ok(atom_of) {
+      result.old_card.matching.atom_of == atom_of
+    }
   }
 
   claim before OldModule.match_atoms(from, to) {
@@ -163,15 +165,16 @@ fn Lesson.search(start: Model, target: Model, max_work: Size) -> Lesson {
     not parts.are_same(start, target) and parts.are_listed(found.mismatches, start, target)
   }
 
+  claim (fails NoAnswer(_)) == old_module.a_call_broke_off()
   claim if fails WrongPartsCheck(_) {
-    any OldModule.check_parts(_, _) returned mismatches {
+    any OldModule.check_parts(_, _) returned :ok(mismatches) {
       mismatches != parts.differences(start, target)
     }
   }
 
   claim if fails WrongMatching(_) {
     parts.are_same(start, target)
-      and any OldModule.match_atoms(_, _) returned atom_of {
+      and any OldModule.match_atoms(_, _) returned :ok(atom_of) {
         every right: Matching { right.atom_of != atom_of or not right.fits(start, target) }
       }
   }

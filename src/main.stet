@@ -9,7 +9,7 @@ import system
 import ./booklet { Booklet }
 import ./layout
 import ./lesson { Lesson }
-import ./old_module { DifferentParts, WrongMatching, WrongPartsCheck }
+import ./old_module { DifferentParts, NoAnswer, WrongMatching, WrongPartsCheck }
 import ./refusals { describe, explain_smiles, is_allowed }
 import ./sheet { Sheet }
 import ./side { Side }
@@ -71,6 +71,7 @@ fn plan(start: Side, target: Side, effort: Effort) -> Lesson {
         trouble: :no_card,
         messages: ["the old module's matching is wrong"],
       }
+      NoAnswer(_) => Failure { trouble: :no_card, messages: ["the old module gave no answer"] }
     }
   }
 }
@@ -192,7 +193,7 @@ fn print_booklet(book: Booklet, effort: Effort) {
   // No lesson is found to have different balls once the printing has begun.
   claim if fails Failure { trouble, .. } { trouble == :no_card }
 
-  // It only breaks off after a wrong answer or a failed write, and then has no summary.
+  // It only breaks off after a wrong or missing answer or a failed write, and then has no summary.
   claim fails == (Lesson.plan failed _ or io.write_stdout failed _)
   claim before summary.text(_, _) { not Lesson.plan failed _ and not io.write_stdout failed _ }
 

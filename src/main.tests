@@ -903,25 +903,25 @@ test "someone who types an unknown name with a capital is shown the names" {
 }
 
 test "a wrong answer from the old module gives no card" {
-  OldModule.match_atoms.answer_next([1, 0, 2])
+  OldModule.match_atoms.answer_next(:ok([1, 0, 2]))
   expect rebuild(["water", "water"]) == 3 and Stdout.out == ""
 }
 
 test "a wrong answer from the old module about the single lesson gives no card" {
-  OldModule.match_atoms.answer_next([0, 1, 2, 3, 4, 5])
-  OldModule.match_atoms.answer_next([1, 0, 2])
+  OldModule.match_atoms.answer_next(:ok([0, 1, 2, 3, 4, 5]))
+  OldModule.match_atoms.answer_next(:ok([1, 0, 2]))
   expect rebuild(["2 water", "2 water"]) == 3 and Stdout.out == ""
 }
 
 test "a wrong answer from the old module about the rest gives no card" {
-  OldModule.check_parts.answer_next([])
-  OldModule.check_parts.answer_next([Mismatch { element: "N", in_start: 2, in_target: 1 }])
+  OldModule.check_parts.answer_next(:ok([]))
+  OldModule.check_parts.answer_next(:ok([Mismatch { element: "N", in_start: 2, in_target: 1 }]))
   expect rebuild(["nitrogen + water", "2 [N] + water"]) == 3 and Stdout.out == ""
   expect Log.lines == ["rebuild: the old module's parts check is wrong"]
 }
 
 test "sides with the same balls aren't told that they differ, even if the old module says so" {
-  OldModule.check_parts.answer_next([Mismatch { element: "H", in_start: 2, in_target: 1 }])
+  OldModule.check_parts.answer_next(:ok([Mismatch { element: "H", in_start: 2, in_target: 1 }]))
   expect rebuild(["water", "water"]) == 3 and Stdout.out == ""
   expect Log.lines == ["rebuild: the old module's parts check is wrong"]
 }
@@ -1649,8 +1649,8 @@ test "a file that's missing or isn't text gives no booklet" {
 }
 
 test "a wrong answer from the old module ends a booklet before that lesson" {
-  OldModule.match_atoms.answer_next([0, 1, 2])
-  OldModule.match_atoms.answer_next([1, 0, 2])
+  OldModule.match_atoms.answer_next(:ok([0, 1, 2]))
+  OldModule.match_atoms.answer_next(:ok([1, 0, 2]))
   expect rebuild_booklet(water_lesson.repeat(3)) == 3
   expect Stdout.out.lines().count(line => line.starts_with("Lesson")) == 1
   expect Log.lines == ["rebuild: line 2: the old module's matching is wrong"]
@@ -1661,14 +1661,14 @@ test "a wrong answer from the old module ends a booklet before that lesson" {
 type LostModule { in_parts_check: Bool, ball_count: Size }
 
 LostModule is OldModule {
-  fn check_parts(self, start: [Text], _target: [Text]) -> List<Mismatch> {
+  fn check_parts(self, start: [Text], _target: [Text]) -> OldModule.check_parts {
     if @in_parts_check and start.size == @ball_count { panic("the process ended") }
-    []
+    :ok([])
   }
 
-  fn match_atoms(self, start: OldModel, _target: OldModel) -> List<Size> {
+  fn match_atoms(self, start: OldModel, _target: OldModel) -> OldModule.match_atoms {
     if start.elements.size == @ball_count { panic("the process ended") }
-    List.filled_by(start.elements.size, atom => Size(atom))
+    :ok(List.filled_by(start.elements.size, atom => Size(atom)))
   }
 }
 

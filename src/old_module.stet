@@ -1,4 +1,5 @@
 // Calls the old Python module, legacy/kit_cards.py, through the glue in old_module.py.
+import tasks
 import ./kit { Model }
 import ./matching { Matching }
 import ./parts { Mismatch }
@@ -6,14 +7,16 @@ import ./parts { Mismatch }
 // A model as the old module takes it: a symbol for each atom, and two atoms for each stick.
 pub data OldModel { elements: List<Text>, sticks: List<(Size, Size)> }
 
+// A large lesson takes seconds. There's no time limit, so that a slow machine gets the same card.
 pub port OldModule {
-  check_parts(start: [Text], target: [Text]) readonly -> List<Mismatch>
-  match_atoms(start: OldModel, target: OldModel) readonly -> List<Size>
+  check_parts(start: [Text], target: [Text]) readonly within forever -> List<Mismatch>
+  match_atoms(start: OldModel, target: OldModel) readonly within forever -> List<Size>
 }
 
 pub data DifferentParts { mismatches: List<Mismatch> }
 pub data WrongPartsCheck {}
 pub data WrongMatching {}
+pub data NoAnswer {}
 
 pub spec fn are_symbols(sent: [Text], model: Model) -> Bool {
   sent.size == model.balls.size and every at, ball in model.balls { sent[at] == ball.symbol }
@@ -26,12 +29,18 @@ pub spec fn describes(sent: OldModel, model: Model) -> Bool {
     and every at, stick in model.sticks { sent.sticks[at] == (stick.low, stick.high) }
 }
 
+pub spec fn a_call_broke_off() -> Bool {
+  answer_to failed _
+    or (any OldModule.check_parts(_, _) returned reply { reply is not :ok(_) })
+    or any OldModule.match_atoms(_, _) returned reply { reply is not :ok(_) }
+}
+
 // Runs the parts check, and then the old matching. Nothing is proved about the Python, so both
 // of its answers are checked here.
 pub fn checked_matching(start: Model, target: Model) -> Matching {
   claim if succeeds { result.fits(start, target) }
   claim if succeeds {
-    any OldModule.match_atoms(_, _) returned atom_of { result.atom_of == atom_of }
+    any OldModule.match_atoms(_, _) returned :ok(atom_of) { result.atom_of == atom_of }
   }
 
   claim OldModule.check_parts.calls.size <= 1 and OldModule.match_atoms.calls.size <= 1
@@ -41,7 +50,7 @@ pub fn checked_matching(start: Model, target: Model) -> Matching {
 
   claim before OldModule.match_atoms(from, to) { describes(from, start) and describes(to, target) }
   claim before OldModule.match_atoms(_, _) {
-    any OldModule.check_parts(_, _) returned mismatches { mismatches.is_empty() }
+    any OldModule.check_parts(_, _) returned :ok(mismatches) { mismatches.is_empty() }
   }
 
   // Only sides with the same balls get past the parts check, and only others are told they differ.
@@ -50,29 +59,38 @@ pub fn checked_matching(start: Model, target: Model) -> Matching {
     not parts.are_same(start, target) and parts.are_listed(found.mismatches, start, target)
   }
 
-  // Python is only blamed for an answer that's wrong.
+  // Python is only blamed for a call that broke off, or an answer that's wrong.
+  claim (fails NoAnswer(_)) == a_call_broke_off()
   claim if fails WrongPartsCheck(_) {
-    any OldModule.check_parts(_, _) returned mismatches {
+    any OldModule.check_parts(_, _) returned :ok(mismatches) {
       mismatches != parts.differences(start, target)
     }
   }
 
   claim if fails WrongMatching(_) {
     parts.are_same(start, target)
-      and any OldModule.match_atoms(_, _) returned atom_of {
+      and any OldModule.match_atoms(_, _) returned :ok(atom_of) {
         every right: Matching { right.atom_of != atom_of or not right.fits(start, target) }
       }
   }
 
   old_start = to_old(start)
   old_target = to_old(target)
-  mismatches = OldModule.check_parts(old_start.elements, old_target.elements)
+  :ok(mismatches) = answer_to(() => OldModule.check_parts(old_start.elements, old_target.elements))
+    else fail NoAnswer {}
   if mismatches != parts.differences(start, target) { fail WrongPartsCheck {} }
   if not mismatches.is_empty() { fail DifferentParts { mismatches } }
 
-  found = Matching.of(OldModule.match_atoms(old_start, old_target)) else fail WrongMatching {}
+  :ok(answer) = answer_to(() => OldModule.match_atoms(old_start, old_target)) else fail NoAnswer {}
+  found = Matching.of(answer) else fail WrongMatching {}
   if not found.fits(start, target) { fail WrongMatching {} }
   found
+}
+
+// A call panics if Python's process is lost, and only a task of its own can contain that. Nothing
+// else belongs in `call`, or a bug of ours would be blamed on Python.
+fn answer_to<T: Copy + Owned>(call: concurrent fn() -> T) -> T {
+  tasks.isolated(call) catch tasks.StopReport(_) { fail NoAnswer {} }
 }
 
 fn to_old(model: Model) -> OldModel {

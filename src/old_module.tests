@@ -32,12 +32,24 @@ test "Python reports the parts that differ" {
 }
 
 test "a matching that repeats, drops, invents or changes an atom is refused" {
-  OldModule.match_atoms.answer_next(each([0, 1, 1], [0, 1], [0, 1, 2, 3], [0, 1, 3], [1, 0, 2]))
+  OldModule.match_atoms.answer_next(
+    :ok(each([0, 1, 1], [0, 1], [0, 1, 2, 3], [0, 1, 3], [1, 0, 2]))
+  )
   expect atoms_for("water", "water") fails WrongMatching {}
 }
 
+test "a reply that can't be read is no answer" {
+  if each(true, false) {
+    OldModule.check_parts.answer_next(:malformed)
+  } else {
+    OldModule.match_atoms.answer_next(:malformed)
+  }
+
+  expect atoms_for("water", "water") fails NoAnswer {}
+}
+
 test "different parts are refused even if the parts check passes them" {
-  OldModule.check_parts.answer_next([])
+  OldModule.check_parts.answer_next(:ok([]))
   expect atoms_for("hydrogen", "oxygen") fails WrongPartsCheck {}
   expect OldModule.match_atoms never called
 }
@@ -46,11 +58,13 @@ test "a parts check that drops, invents, repeats or miscounts a difference is re
   hydrogen = Mismatch { element: "H", in_start: 4, in_target: 2 }
   oxygen = Mismatch { element: "O", in_start: 0, in_target: 2 }
   OldModule.check_parts.answer_next(
-    each<List<Mismatch>>(
-      [hydrogen],
-      [Mismatch { element: "C", in_start: 1, in_target: 1 }, hydrogen, oxygen],
-      [hydrogen, oxygen, oxygen],
-      [Mismatch { element: "H", in_start: 2, in_target: 4 }, oxygen],
+    :ok(
+      each<List<Mismatch>>(
+        [hydrogen],
+        [Mismatch { element: "C", in_start: 1, in_target: 1 }, hydrogen, oxygen],
+        [hydrogen, oxygen, oxygen],
+        [Mismatch { element: "H", in_start: 2, in_target: 4 }, oxygen],
+      )
     )
   )
   expect atoms_for("methane", "OC=O") fails WrongPartsCheck {}
