@@ -38,6 +38,7 @@ pub fn single(whole: Side, copies: Size) -> Side {
 
   var terms = List<Term>()
   for at, term in whole.terms {
+    // The earlier terms have been divided, and so have their balls.
     invariant terms == whole.terms[..at].map(done => Term { ..done, count: done.count / copies })
     invariant side.ball_count(terms) <= side.ball_count(whole.terms[..at])
     invariant every element: Element {

@@ -116,6 +116,7 @@ fn has_too_many_balls(terms: [Term]) -> Bool {
 
   var room = max_balls
   for at, term in terms {
+    // `room` is what the earlier terms have left of the limit.
     invariant 0 <= room and room == max_balls - ball_count(terms[..at])
 
     // Dividing can't overflow, however large the count is.

@@ -142,9 +142,6 @@ fn terms_of(piles: [Pile]) -> List<Term> {
   var terms = List<Term>()
   for at, pile in piles {
     invariant side.ball_count(terms) == balls_left(piles[..at])
-    invariant every element: Element {
-      side.element_count(terms, element) == count_left(piles[..at], element)
-    }
 
     if pile.left > 0 { terms.push(Term { ..pile.term, count: pile.left }) }
   }

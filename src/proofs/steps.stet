@@ -32,13 +32,10 @@ proof fn an_early_pull_is_needed(late: [Step], pulls: [Step], adds: [Step], spar
   // The only pulls up to this molecule are those that its adds and earlier ones need.
   spec molecule = pulls[at].molecule
   spec due = adds.find_where(step => step.molecule > molecule) else adds.size
-  prove due > spare + at
   spec used = min(due - spare, pulls.size)
-  prove adds == adds[..due] + adds[due..]
   prove sticks_taken_by(adds, molecule) >= due
   prove every k in used..pulls.size { pulls[k].molecule > molecule }
   prove pulls == pulls[..used] + pulls[used..]
-  prove sticks_taken_by(pulls[used..], molecule) == 0
   prove sticks_taken_by(pulls, molecule) >= -used
 }
 
