@@ -189,6 +189,8 @@ A booklet, from the holes, the box and the lessons as they were read:
 - What's proved above of a card's moves, of repeated lessons and of a card's text holds for each
   page that's made. That a good file gets its booklet, with every page printed whole, once and in
   order, is only tested.
+- Each card is made from its own lesson's two sides, the effort and Python's answers, and from no other
+  lesson.
 - At no step does a card need more balls or sticks than the box has, or more holes than your balls.
 - The smallest box is enough for every card, and with a ball or a stick fewer it isn't. Writing it
   out is only tested.

@@ -33,6 +33,13 @@ pub fn Lesson.plan(start: Side, target: Side, max_work: Size) -> Lesson {
     }
   }
 
+  claim fails == Lesson.search failed _
+  claim (fails DifferentParts(_)) == Lesson.search failed DifferentParts(_)
+  claim if fails DifferentParts(found) {
+    not parts.are_same(start.model, target.model)
+      and parts.are_listed(found.mismatches, start.model, target.model)
+  }
+
   Lesson.best(start, target, max_work)
 }
 

@@ -172,6 +172,13 @@ fn print_booklet(book: Booklet, effort: Effort) {
   claim before Sheet.of(_, _, planned) { last Lesson.plan returned lesson and lesson == planned }
   claim before layout.booklet_page(_, _, shown) { last Sheet.of returned made and made == shown }
 
+  // A card is planned from its own two sides and the effort, so no other lesson has a say in it.
+  claim before Sheet.of(from, to, planned) {
+    any Lesson.plan(start, target, _) returned lesson {
+      start == from and target == to and lesson == planned
+    }
+  }
+
   // A page has the title and the two sides of the lesson with its number.
   claim before layout.booklet_page(number, title, shown) {
     book.entries.get(number - 1) is some(entry)
