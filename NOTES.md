@@ -15,7 +15,8 @@
 9. No count that I can type makes the program run out of memory.
 10. The search doesn't begin, at any effort, if a side has more than 10000 balls of one element that
     has two or more holes. That goes by the table's holes, unless the table lacks the element or the
-    lesson puts more sticks than that in one of its balls.
+    lesson puts more sticks than that in one of its balls. The single lesson and the rest each go by
+    their own sides.
 11. Every card in a booklet can be followed to its end with only my box's balls and sticks, and my
     balls' holes.
 12. The smallest box fits every lesson, and with one ball or stick fewer it doesn't.

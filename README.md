@@ -135,14 +135,15 @@ they have the same atoms in the same order, with the same bonds. So ethanol matc
 them, and it gets a card too, at the same effort. If that's shorter than both the card for the whole
 and any copies, the whole lesson is printed with its moves, and the spares are left untouched. So
 "61 glucose" to "30 sucrose + 30 water + glucose" also takes 240 moves. A shorter card might use a
-spare's balls, so this one says that the search stopped early, unless it has no moves.
+spare's balls, so this one says that the search stopped early, unless it has no moves. Each of
+these searches has the whole effort, so a hard lesson takes longer with spares.
 
 ## What's proved
 The proofs begin once each side has been read and laid out as named molecules of balls and sticks.
 That those are the molecules you wrote is only tested. The proofs hold whatever Python returns, but
 don't say that a run never panics.
 
-The moves of every card, whether it's new, old or made of copies:
+The moves of every card, whether it's new, old or made from a smaller lesson's:
 - Making them gives exactly the target's bonds, and none pulls a stick that isn't there.
 - After every move, each ball has no more sticks than it has holes, by the program's table or the
   booklet's `holes`.
