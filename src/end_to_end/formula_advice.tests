@@ -6,43 +6,31 @@ import ./pinned
 
 with main
 
-// Each has its formula if it's SMILES. Methane, methanol and water are here both ways.
-const molecules: List<(Text, Text?)> = [
-  ("methane", none),
-  ("Methanol", none),
-  ("WATER", none),
-  ("carbon  monoxide", none),
-  ("C", "CH4"),
-  ("CO", "CH4O"),
-  ("OC", "CH4O"),
-  ("NO", "H3NO"),
-  ("O", "H2O"),
-  ("Cl", "HCl"),
-  ("[C]=O", "CO"),
-]
-
-// Each has its formula if it's to be warned of.
-const lookalikes: List<(Text, Text?)> = [
-  ("C", "CH4"),
-  ("CO", "CH4O"),
-  ("OC", "CH4O"),
-  ("Cl", "HCl"),
-  ("CCl", "CH3Cl"),
-  ("ClC", "CH3Cl"),
-  ("COS", "CH4OS"),
-  ("NOBr", "H2BrNO"),
-  ("P", "H3P"),
-  ("CCO", none),
-  ("OCO", none),
-  ("ClCCl", none),
-  ("C=O", none),
-  ("C-O", none),
-  ("C(O)", none),
-  ("C1NO1", none),
-  ("ICl", none),
-  ("FOCl", none),
-  ("[C]", none),
-  ("[CH4]", none),
+// Each has some SMILES, the formula that it's read as, and whether it's warned of.
+const molecules: List<(Text, Text, Bool)> = [
+  ("C", "CH4", true),
+  ("CO", "CH4O", true),
+  ("OC", "CH4O", true),
+  ("NO", "H3NO", true),
+  ("O", "H2O", true),
+  ("Cl", "HCl", true),
+  ("CCl", "CH3Cl", true),
+  ("ClC", "CH3Cl", true),
+  ("COS", "CH4OS", true),
+  ("NOBr", "H2BrNO", true),
+  ("P", "H3P", true),
+  ("CCO", "C2H6O", false),
+  ("OCO", "CH4O2", false),
+  ("ClCCl", "CH2Cl2", false),
+  ("C=O", "CH2O", false),
+  ("C-O", "CH4O", false),
+  ("C(O)", "CH4O", false),
+  ("C1NO1", "CH3NO", false),
+  ("ICl", "ClI", false),
+  ("FOCl", "ClFO", false),
+  ("[C]", "C", false),
+  ("[CH4]", "CH4", false),
+  ("[C]=O", "CO", false),
 ]
 
 test "someone who types a formula is told why it's refused" {
@@ -75,12 +63,19 @@ test "a lesson with different balls says how my name was read" {
 }
 
 test "the message gives each SMILES molecule's formula once, in the order written, and no name's" {
-  var rng = random.new(each(0..200)), sides: List<List<Text>> = [[], []], readings = List<Text>()
+  // Each of these is in `molecules` too, as SMILES.
+  names = ["methane", "Methanol", "WATER", "carbon  monoxide"]
+  var rng = random.new(each(0..400)), sides: List<List<Text>> = [[], []], readings = List<Text>()
   for edit terms in sides {
     for _ in 0..1 + rng.below(4) {
-      (name, formula) = molecules[rng.below(molecules.size)]
-      terms.push("{1 + rng.below(3)} {name}")
-      if formula is some(known) { readings.push_unique("{name} was read as {known}") }
+      count = 1 + rng.below(3)
+      if rng.below(3) == 0 {
+        terms.push("{count} {names[rng.below(names.size)]}")
+      } else {
+        (text, formula, _) = molecules[rng.below(molecules.size)]
+        terms.push("{count} {text}")
+        readings.push_unique("{text} was read as {formula}")
+      }
     }
   }
 
@@ -104,30 +99,30 @@ test "a textbook equation that balances as SMILES gets its card, with warnings" 
 }
 
 // Returns the two sides of a lesson, which have the same molecules, and the warnings that it needs.
-fn lesson_of_lookalikes(names: [Text], edit rng: random.Rng) -> (Text, Text, List<Text>) {
-  var start = List.filled_by(1 + rng.below(4), _ => lookalikes[rng.below(lookalikes.size)])
-  start.push((names[rng.below(names.size)], none))
+fn lesson_with_warnings(names: [Text], edit rng: random.Rng) -> (Text, Text, List<Text>) {
+  var start = List.filled_by(1 + rng.below(4), _ => molecules[rng.below(molecules.size)])
+  start.push((names[rng.below(names.size)], "", false))
   var target = copy start
 
   // One molecule is only written as SMILES in the target.
-  start.push(("ammonia", none))
-  target.push(("N", "H3N"))
+  start.push(("ammonia", "H3N", false))
+  target.push(("N", "H3N", true))
   rng.shuffle(edit target)
   var expected = List<Text>()
-  for (text, formula) in start + target {
-    if formula is some(known) { expected.push_unique("{text} was read as {known}") }
+  for (text, formula, is_warned_of) in start + target {
+    if is_warned_of { expected.push_unique("{text} was read as {formula}") }
   }
 
   (
-    start.map(((text, _)) => "2 {text}").join(" + "),
-    target.map(((text, _)) => "2{text}").join("+"),
+    start.map(((text, _, _)) => "2 {text}").join(" + "),
+    target.map(((text, _, _)) => "2{text}").join("+"),
     expected,
   )
 }
 
 test "each SMILES that looks like a formula is warned of once, in the order written" {
   var rng = random.new(each(0..100))
-  (start, target, expected) = lesson_of_lookalikes(["methane", "WATER"], edit rng)
+  (start, target, expected) = lesson_with_warnings(["methane", "WATER"], edit rng)
   expect rebuild(["--effort", "0", start, target]) == 0
   expect Log.lines.map(line => "{line}") == expected.map(warning => "rebuild: {warning}")
 }
@@ -138,13 +133,13 @@ test "each line of a booklet gets its own warnings, and using a name gets none" 
   var expected: List<Text> = ["rebuild: line 1: C was read as CH4"]
   for line in 3..=7 {
     if rng.below(2) == 0 {
-      (text, formula) = lookalikes[rng.below(lookalikes.size)]
+      (text, formula, is_warned_of) = molecules[rng.below(molecules.size)]
       file.add("molecule unused {line}: {text}\n")
-      if formula is some(known) {
-        expected.push("rebuild: line {line}: {text} was read as {known}")
+      if is_warned_of {
+        expected.push("rebuild: line {line}: {text} was read as {formula}")
       }
     } else {
-      (start, target, own) = lesson_of_lookalikes(["methanol", "Co"], edit rng)
+      (start, target, own) = lesson_with_warnings(["methanol", "Co"], edit rng)
       file.add("lesson Any: {start} -> {target}\n")
       for warning in own { expected.push("rebuild: line {line}: {warning}") }
     }
