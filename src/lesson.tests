@@ -35,10 +35,10 @@ test "a repeated lesson's card is the one for the whole, unless copies take fewe
     (from, to) = plain.random_single_lesson(edit rng)
     copies = 1 + rng.below(6)
     max_work = rng.below(200_000)
-    start = side.parse(plain.written(plain.repeated(from, copies)))
-    target = side.parse(plain.written(plain.repeated(to, copies)))
+    start = plain.side_of(plain.repeated(from, copies))
+    target = plain.side_of(plain.repeated(to, copies))
     whole = Lesson.search(start.model, target.model, max_work)
-    single = Lesson.plan(side.parse(plain.written(from)), side.parse(plain.written(to)), max_work)
+    single = Lesson.plan(plain.side_of(from), plain.side_of(to), max_work)
     lesson = Lesson.plan(start, target, max_work)
     if copies * single.card.moves.size < whole.card.moves.size {
       expect lesson.card.matching == repeats.copied(single.card.matching, start, target, copies)
@@ -59,7 +59,7 @@ test "a lesson has the rest's moves just if they're fewer than it would otherwis
     (ours, theirs) = plain.random_single_lesson(edit rng)
     (from, to) = plain.with_spares(ours, theirs, edit rng)
     max_work = rng.below(200_000)
-    (start, target) = (side.parse(plain.written(from)), side.parse(plain.written(to)))
+    (start, target) = (plain.side_of(from), plain.side_of(to))
     whole = Lesson.search(start.model, target.model, max_work)
     rest = Rest.of(start, target) else panic("it has spares")
     own = Lesson.plan(rest.start, rest.target, max_work).card

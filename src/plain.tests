@@ -1,7 +1,7 @@
 // Slow, obvious versions for the tests to compare with, and models to try them on.
 import random
 import ./kit { Element, HoleCount, Holes, Model, Stick }
-import ./side
+import ./side { Side }
 
 // Tries every way to give each ball an atom of its element.
 pub fn fewest_moves(start: Model, target: Model) -> Int {
@@ -232,3 +232,5 @@ pub fn divided(terms: Terms, divisor: Int) -> Terms {
 }
 
 pub fn written(terms: Terms) -> Text { terms.map(((count, name)) => "{count} {name}").join(" + ") }
+
+pub fn side_of(terms: Terms) -> Side { side.parse(written(terms)) }

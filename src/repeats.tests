@@ -42,8 +42,8 @@ test "every copy is rebuilt from its own balls, just as the single lesson is" {
   var rng = random.new(each(0..100))
   (from, to) = plain.random_single_lesson(edit rng)
   copies = 1 + rng.below(6)
-  start = side.parse(plain.written(plain.repeated(from, copies)))
-  target = side.parse(plain.written(plain.repeated(to, copies)))
+  start = plain.side_of(plain.repeated(from, copies))
+  target = plain.side_of(plain.repeated(to, copies))
   expect copy_count(start, target) == copies
 
   (one_start, one_target) = (single(start, copies).model, single(target, copies).model)

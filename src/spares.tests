@@ -27,10 +27,10 @@ test "the rest and the pairs of spares are the plain version's, and the spares a
   var rng = random.new(each(0..200))
   single = plain.random_single_lesson(edit rng)
   (from, to) = plain.with_spares(single.0, single.1, edit rng)
-  (start, target) = (side.parse(plain.written(from)), side.parse(plain.written(to)))
+  (start, target) = (plain.side_of(from), plain.side_of(to))
   rest = Rest.of(start, target) else panic("it has spares")
-  expect rest.start == side.parse(plain.written(plain.without_spares(from, to)))
-  expect rest.target == side.parse(plain.written(plain.without_spares(to, from)))
+  expect rest.start == plain.side_of(plain.without_spares(from, to))
+  expect rest.target == plain.side_of(plain.without_spares(to, from))
 
   own = search.best_matching(rest.start.model, rest.target.model, rng.below(100_000)).matching
   whole = rest.with_spares(own)

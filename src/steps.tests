@@ -43,7 +43,7 @@ fn random_rebuild(edit rng: random.Rng) -> (Card, Side) {
     terms.push((1 + rng.below(2), pieces[rng.below(pieces.size)]))
   }
 
-  target = side.parse(plain.written(terms))
+  target = plain.side_of(terms)
   start = if rng.below(2) == 0 {
     plain.random_model(target.model.balls, edit rng)
   } else {
