@@ -116,3 +116,8 @@ test "a name that reads as SMILES gives no booklet" {
   expect Log.lines.any(line => line.contains("line 3:"))
   expect OldModule.match_atoms never called
 }
+
+test "a wrong item of the holes doesn't excuse its element if a later one is right" {
+  expect rebuild_booklet("holes: O 9, O 1\nlesson Same: water -> water\n") == 2 and Stdout.out == ""
+  expect Log.lines[1].starts_with("rebuild: line 2: in the start, \"water\" can't be built")
+}

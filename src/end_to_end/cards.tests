@@ -25,6 +25,11 @@ test "a fat with three different tails is split and made in the fewest moves" {
     and Stdout.out.contains("No card can take fewer moves.")
 }
 
+test "a ring's double bonds stay where they're written" {
+  expect rebuild(["salicylic acid", "OC1=C(C(=O)O)C=CC=C1"]) == 0
+  expect Stdout.out == pinned.output("ring_as_written")
+}
+
 test "a card says when the search stopped early" {
   expect rebuild(["--effort", "0", "CCCCO", "CC(C)CO"]) == 0
   expect Stdout.out.contains("The search stopped early") and not Stdout.out.contains("No card can")

@@ -48,6 +48,11 @@ test "a whole class's molecules in another order take no moves" {
   expect Stdout.out.contains("\nMoves: 0, which is ")
 }
 
+test "copies that tie with the rest's card leave the last molecule of each copy untouched" {
+  expect rebuild(["--effort", "1", "8 fructose", "6 glucose + 2 fructose"]) == 0
+  expect Stdout.out == pinned.output("copies_with_spares")
+}
+
 fn printed_moves(start: Terms, target: Terms, effort: Int) -> Int {
   Stdout.out.clear()
   expect rebuild(["--effort", "{effort}", plain.written(start), plain.written(target)]) == 0

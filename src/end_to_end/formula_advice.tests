@@ -98,6 +98,19 @@ test "a textbook equation that balances as SMILES gets its card, with warnings" 
   expect Stdout.out == pinned.output("carbon_read_as_methane")
 }
 
+test "a booklet warns of an unused molecule, and of SMILES that's my name in another case" {
+  file = """
+    molecule co: [C]=O
+    molecule acid: Cl
+    lesson Wood spirit: co + 2 hydrogen -> CO
+
+    """
+  expect rebuild_booklet(file) == 0
+  expect Log.lines
+    == ["rebuild: line 2: Cl was read as HCl", "rebuild: line 3: CO was read as CH4O"]
+  expect Stdout.out == pinned.output("wood_spirit")
+}
+
 // Returns the two sides of a lesson, which have the same molecules, and the warnings that it needs.
 fn lesson_with_warnings(names: [Text], edit rng: random.Rng) -> (Text, Text, List<Text>) {
   var start = List.filled_by(1 + rng.below(4), _ => molecules[rng.below(molecules.size)])

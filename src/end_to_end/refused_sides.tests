@@ -12,14 +12,22 @@ test "a mistake in a molecule says which side it's on" {
   ]
 }
 
+test "a count of zero is refused" {
+  expect rebuild(["water", "0 water"]) == 2 and Stdout.out == ""
+  expect Log.lines == ["rebuild: TARGET: \"0 water\" has a count that's zero or too large"]
+}
+
 test "someone who pastes benzene's usual SMILES is told to write its double bonds" {
   expect rebuild(["c1ccccc1", "3 ethyne"]) == 2
   expect Log.lines[0].contains("C1=CC=CC=C1")
 }
 
 test "someone who types an unknown name with a capital is shown the names" {
-  expect rebuild([each("Propene", "Sodium"), "water"]) == 2
-  expect Log.lines[0].contains("or one of: acetaldehyde, ")
+  name = each("Propene", "Sodium")
+  expect rebuild([name, each("water", "C1CC1")]) == 2 and Stdout.out == ""
+  expect Log.lines[0].contains(
+    "no molecule is named \"{name}\". Use SMILES, or one of: acetaldehyde, "
+  )
 }
 
 test "a side with too many balls is refused, before the parts check" {
