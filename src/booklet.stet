@@ -189,7 +189,7 @@ fn parse_box(text: Str) -> Stock {
     // A count that's too large to hold is still more than any lesson needs.
     count = digits.bytes.parse_size_clamped() else fail bad_box_item(item)
     if not listed.add(part) { fail Mistake { message: "{part} is listed twice" } }
-    if part == "sticks" { box.sticks = count } else { box.set_balls(parse_element(part), count) }
+    if part == "sticks" { box.sticks = count } else { box.balls.set(parse_element(part), count) }
   }
 
   box

@@ -1,5 +1,6 @@
 // Says what the right answer to the parts check is, so that the old module's can be checked.
 import ./kit { Element, Model }
+import ./tally { Tally }
 
 // An element that the two sides have different numbers of.
 pub data Mismatch { element: Text, in_start: Size, in_target: Size }
@@ -38,6 +39,7 @@ pub fn differences(start: Model, target: Model) -> List<Mismatch> {
   claim are_listed(result, start, target)
   claim result.is_empty() == are_same(start, target)
 
+  (ours, theirs) = (Tally.of(start.balls), Tally.of(target.balls))
   var mismatches = List<Mismatch>()
   for at, element in Element.all {
     invariant mismatches.all(mismatch => is_true(mismatch, start, target))
@@ -45,8 +47,8 @@ pub fn differences(start: Model, target: Model) -> List<Mismatch> {
       if Int(done) < at and differs(done, start, target) { is_named(done, mismatches) }
     }
 
-    in_start = start.balls.count(ball => ball == element)
-    in_target = target.balls.count(ball => ball == element)
+    in_start = ours.count(element)
+    in_target = theirs.count(element)
     if in_start != in_target {
       mismatches.push(Mismatch { element: element.symbol, in_start, in_target })
     }

@@ -1,10 +1,11 @@
 // What a card says, before it's laid out.
 import ./card { Card, Move }
-import ./kit { Bond, Element, Model, Stick }
+import ./kit { Bond, Model, Stick }
 import ./labels { label }
 import ./lesson { Lesson }
 import ./side { Molecule, Side, sticks_in }
 import ./steps { Step }
+import ./tally { Tally }
 
 pub type Sheet {
   pub readonly title: Text,
@@ -160,11 +161,7 @@ pub proof fn steps_lead_to_the_finish(start: Side, target: Side, card: Card, a: 
 fn parts(start: Model, target: Model) -> List<Text> {
   claim result.size == 2 and states_sticks(result[1], start.sticks.size, target.sticks.size)
 
-  balls = Element.all.filter_map(element => {
-    count = start.balls.count(ball => ball == element)
-    if count > 0 { "{count} {element.symbol}" } else { none }
-  })
-
+  balls = Tally.of(start.balls).items()
   extra = target.sticks.size - start.sticks.size
   remark = if extra > 0 {
     ", and {extra} more for the rebuild"

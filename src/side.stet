@@ -4,6 +4,7 @@ import ./kit { Bond, Element, Holes, Model, Stick, order_in }
 import ./names { Names }
 import ./smiles
 import ./spaces
+import ./tally { Tally }
 
 pub const max_balls = 100_000
 
@@ -239,9 +240,10 @@ pub fn was_read_as(text: Str, model: Model) -> Text { "{text} was read as {formu
 
 // Returns a formula such as C2H6O.
 pub fn formula(balls: [Element]) -> Text {
+  tally = Tally.of(balls)
   var text = ""
   for element in Element.all {
-    count = balls.count(ball => ball == element)
+    count = tally.count(element)
     if count > 0 { text.add(element.symbol) }
     if count > 1 { text.add_int(count) }
   }

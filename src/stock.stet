@@ -1,30 +1,28 @@
 // Counts balls and sticks: those that a box has, and those that a lesson needs.
 import ./card { Card, in_use_after }
-import ./kit { Element, Model, element_count }
+import ./kit { Element, Model }
 import ./steps { Step, moves_of }
+import ./tally { Tally }
 
-pub type Stock { balls: [Size; element_count], pub sticks: Size }
+pub data Stock { balls: Tally, sticks: Size }
 
-pub fn Stock.new() -> Stock { Stock { balls: [0; element_count], sticks: 0 } }
-
-pub fn Stock.balls_of(self, element: Element) -> Size { @balls[Int(element)] }
-
-pub fn Stock.set_balls(edit self, element: Element, count: Size) { @balls[Int(element)] = count }
+pub fn Stock.new() -> Stock { Stock { balls: Tally(), sticks: 0 } }
 
 pub spec fn Stock.covers(self, need: Stock) -> Bool {
-  need.sticks <= @sticks and every element: Element { need.balls_of(element) <= @balls_of(element) }
+  need.sticks <= @sticks
+    and every element: Element { need.balls.count(element) <= @balls.count(element) }
 }
 
 // Whether it has the start's balls, and the sticks of either model.
 pub spec fn Stock.fits(self, start: Model, target: Model) -> Bool {
   start.sticks.size <= @sticks
     and target.sticks.size <= @sticks
-    and every element: Element { start.balls.count_of(element) <= @balls_of(element) }
+    and every element: Element { start.balls.count_of(element) <= @balls.count(element) }
 }
 
 // Whether a pupil who has only these parts gets to the end of the card's steps.
 pub spec fn Stock.lasts(self, card: Card, steps: [Step]) -> Bool {
-  (every element: Element { card.start.balls.count_of(element) <= @balls_of(element) })
+  (every element: Element { card.start.balls.count_of(element) <= @balls.count(element) })
     and every done in 0..=steps.size {
       in_use_after(card.start.sticks, moves_of(steps[..done])) <= @sticks
     }
@@ -45,21 +43,10 @@ pub proof fn a_box_only_lasts_if_it_fits(box: Stock, card: Card, steps: [Step]) 
 // The two models must have the same balls. The sticks of the larger model are enough for any card,
 // since a molecule can take later pulls early.
 pub fn needed(start: Model, target: Model) -> Stock {
-  claim every element: Element { result.balls_of(element) == start.balls.count_of(element) }
+  claim every element: Element { result.balls.count(element) == start.balls.count_of(element) }
   claim every box: Stock { box.covers(result) == box.fits(start, target) }
 
-  var need = Stock()
-  for at, element in Element.all {
-    // The elements before this one have been counted.
-    invariant every done: Element {
-      if Int(done) < at { need.balls_of(done) == start.balls.count_of(done) }
-    }
-
-    need.set_balls(element, start.balls.count(ball => ball == element))
-  }
-
-  need.sticks = max(start.sticks.size, target.sticks.size)
-  need
+  Stock { balls: Tally.of(start.balls), sticks: max(start.sticks.size, target.sticks.size) }
 }
 
 pub fn smallest_box(needs: [Stock]) -> Stock {
@@ -78,7 +65,7 @@ fn larger_of_each(a: Stock, b: Stock) -> Stock {
 
   var larger = Stock()
   for element in Element.all {
-    larger.set_balls(element, max(a.balls_of(element), b.balls_of(element)))
+    larger.balls.set(element, max(a.balls.count(element), b.balls.count(element)))
   }
 
   larger.sticks = max(a.sticks, b.sticks)
@@ -91,8 +78,8 @@ pub fn shortages(need: Stock, box: Stock) -> List<Text> {
 
   var found = List<Text>()
   for element in Element.all {
-    if need.balls_of(element) > box.balls_of(element) {
-      found.push(shortage(element.symbol, need.balls_of(element), box.balls_of(element)))
+    if need.balls.count(element) > box.balls.count(element) {
+      found.push(shortage(element.symbol, need.balls.count(element), box.balls.count(element)))
     }
   }
 
@@ -105,9 +92,4 @@ fn shortage(part: Str, need: Size, in_box: Size) -> Text {
 }
 
 // Returns a list such as "2 H, 1 O, 2 sticks", which can be copied to a `box` line.
-pub fn Stock.listing(self) -> Text {
-  balls = Element.all
-    .filter(element => @balls_of(element) > 0)
-    .map(element => "{@balls_of(element)} {element.symbol}")
-  (balls + ["{@sticks} sticks"]).join(", ")
-}
+pub fn Stock.listing(self) -> Text { (@balls.items() + ["{@sticks} sticks"]).join(", ") }
