@@ -1,4 +1,5 @@
 // The molecules that can be asked for by name.
+import ./spaces { single_spaced }
 
 pub table Known     | title: Str          | smiles: Str {
   acetaldehyde      | "acetaldehyde"      | "CC=O"
@@ -38,6 +39,6 @@ pub table Known     | title: Str          | smiles: Str {
 }
 
 pub fn find(name: Str) -> Known? {
-  title = name.lower_ascii().words().list().join(" ")
+  title = single_spaced(name.lower_ascii())
   Known.all.first_where(known => known.title == title)
 }

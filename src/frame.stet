@@ -30,12 +30,12 @@ pub fn Frame.of(model: Model, holes: Holes = Holes()) -> Frame {
     }
   }
 
-  for bond in model.sticks.sorted().chunks_by(stick => stick) {
-    Stick { low, high } = bond[0]
+  for bond in kit.bonds_of(model.sticks) {
+    Stick { low, high } = bond.stick
     match (hub_of[low], hub_of[high]) {
       (some(a), some(b)) => {
-        hubs[a].links.push(Link { hub: b, sticks: bond.size })
-        hubs[b].links.push(Link { hub: a, sticks: bond.size })
+        hubs[a].links.push(Link { hub: b, sticks: bond.order })
+        hubs[b].links.push(Link { hub: a, sticks: bond.order })
       }
       (some(hub), none) => hubs[hub].caps.push(high)
       (none, some(hub)) => hubs[hub].caps.push(low)

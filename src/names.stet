@@ -1,6 +1,7 @@
 // The molecules that a booklet gives names of its own.
 import unicode
 import ./kit { Model }
+import ./spaces { single_spaced }
 
 // The model is shared, since a short name may stand for a large molecule many times over.
 pub data Named { title: Text, model: Frozen<Model> }
@@ -18,5 +19,3 @@ pub fn Names.find(self, name: Str) -> Named? { @by_key.get(key(name)) }
 pub fn Names.has(self, name: Str) -> Bool { @by_key.has(key(name)) }
 
 fn key(name: Str) -> Text { unicode.name_key(single_spaced(name)) }
-
-fn single_spaced(name: Str) -> Text { name.words().list().join(" ") }
