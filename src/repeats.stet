@@ -92,11 +92,11 @@ pub fn copied(matching: Matching, start: Side, target: Side, copies: Size) -> Ma
 // The nth copy has the nth share of each term's molecules. Its balls are listed in the order that
 // the single lesson has them.
 fn balls_of_copy(whole: Side, copies: Size, nth: Size) -> List<Size> {
-  var balls = List<Size>(), first = 0
-  for term in whole.terms {
+  var balls = List<Size>()
+  for at, term in whole.terms {
     share = term.count / copies * term.model.balls.size
-    for at in 0..share { balls.push(first + nth * share + at) }
-    first += copies * share
+    first = whole.term_starts[at] + nth * share
+    for ball in first..first + share { balls.push(ball) }
   }
 
   balls

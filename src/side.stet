@@ -38,6 +38,7 @@ pub spec fn element_count(terms: [Term], element: Element) -> Int {
 
 pub type Side {
   pub readonly terms: List<Term>,
+  pub readonly term_starts: List<Size>,  // for each term, its first ball
   pub readonly title: Text,
   pub readonly molecules: List<Molecule>,
   pub readonly molecule_of: List<Size>,  // for each ball, a position in `molecules`
@@ -135,7 +136,7 @@ pub fn Side.of(terms: [Term], holes: Holes) -> Side {
   claim result.terms == terms and result.model.holes == holes
 
   var balls = List<Element>(), sticks = List<Stick>(), molecules = List<Molecule>()
-  var molecule_of = List<Size>()
+  var term_starts = List<Size>(), molecule_of = List<Size>()
   for at, term in terms {
     invariant balls.size == ball_count(terms[..at])
     invariant every element: Element {
@@ -145,6 +146,7 @@ pub fn Side.of(terms: [Term], holes: Holes) -> Side {
     invariant every molecule in molecules { molecule.is_within(balls.size) }
     invariant every stick: Stick { sticks_in(molecules, stick) == sticks.count_of(stick) }
 
+    term_starts.push(balls.size)
     for made in 0..term.count {
       invariant balls.size == ball_count(terms[..at]) + made * term.model.balls.size
       invariant every element: Element {
@@ -167,7 +169,7 @@ pub fn Side.of(terms: [Term], holes: Holes) -> Side {
     .map(term => if term.count == 1 { term.name } else { "{term.count} {term.name}" })
     .join(" + ")
   model = Model.of(balls, sticks, holes) catch _ { panic("each molecule fits its own holes") }
-  Side { terms, title, molecules, molecule_of, model }
+  Side { terms, term_starts, title, molecules, molecule_of, model }
 }
 
 const digits = ascii_set("0123456789")

@@ -93,15 +93,14 @@ fn piles_of(whole: Side) -> List<Pile> {
     count_left(result, element) == whole.model.balls.count_of(element)
   }
 
-  var piles = List<Pile>(), first = 0
+  var piles = List<Pile>()
   for at, term in whole.terms {
     invariant balls_left(piles) == side.ball_count(whole.terms[..at])
     invariant every element: Element {
       count_left(piles, element) == side.element_count(whole.terms[..at], element)
     }
 
-    piles.push(Pile { term, first, left: term.count })
-    first += term.count * term.model.balls.size
+    piles.push(Pile { term, first: whole.term_starts[at], left: term.count })
   }
 
   piles
