@@ -124,3 +124,9 @@ pub fn sticks_per_ball(ball_count: Size, sticks: [Stick]) -> List<Int> {
 
   used
 }
+
+// The sticks that a lesson needs. These are enough for any of its cards, since a molecule can take
+// later pulls early.
+pub fn sticks_needed(start: Model, target: Model) -> Size {
+  max(start.sticks.size, target.sticks.size)
+}

@@ -42,7 +42,7 @@ pub fn single(whole: Side, copies: Size) -> Side {
     invariant terms == whole.terms[..at].map(done => Term { ..done, count: done.count / copies })
     invariant side.ball_count(terms) <= side.ball_count(whole.terms[..at])
     invariant every element: Element {
-      side.element_count(whole.terms[..at], element) == copies * side.element_count(terms, element)
+      side.ball_count_of(whole.terms[..at], element) == copies * side.ball_count_of(terms, element)
     }
 
     terms.push(Term { ..term, count: term.count / copies })

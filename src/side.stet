@@ -32,7 +32,7 @@ pub spec fn ball_count(terms: [Term]) -> Int {
   terms.sum(term => term.count * term.model.balls.size)
 }
 
-pub spec fn element_count(terms: [Term], element: Element) -> Int {
+pub spec fn ball_count_of(terms: [Term], element: Element) -> Int {
   terms.sum(term => term.count * term.model.balls.count_of(element))
 }
 
@@ -46,7 +46,7 @@ pub type Side {
 }
   claim @model.balls.size == ball_count(@terms) and @model.balls.size <= max_balls
   claim every element: Element {
-    @model.balls.count_of(element) == element_count(@terms, element)
+    @model.balls.count_of(element) == ball_count_of(@terms, element)
   }
   claim every molecule in @molecules { molecule.is_within(@model.balls.size) }
 
@@ -66,7 +66,7 @@ pub type Side {
 
 pub type Problem =
   | missing_molecule
-  | bad_count(term: Text)
+  | zero_count(term: Text)
   | too_many_balls
   | unknown_name(name: Text)
   | bad_smiles(text: Text, problem: smiles.Problem)
@@ -75,7 +75,7 @@ pub type Problem =
 pub fn Problem.message(self) -> Text {
   match self {
     :missing_molecule => "expected molecules with + between them, as in \"methane + 2 O=O\""
-    :bad_count(term) => "\"{term}\" has a count that's zero or too large"
+    :zero_count(term) => "\"{term}\" has a count that's zero or too large"
     :too_many_balls => "a side may have {max_balls} balls at most, hydrogens included"
     :unknown_name(name) =>
       "no molecule is named \"{name}\". Use SMILES, or one of: {built_in_names()}"
@@ -140,7 +140,7 @@ pub fn Side.of(terms: [Term], holes: Holes) -> Side {
   for at, term in terms {
     invariant balls.size == ball_count(terms[..at])
     invariant every element: Element {
-      balls.count_of(element) == element_count(terms[..at], element)
+      balls.count_of(element) == ball_count_of(terms[..at], element)
     }
 
     invariant every molecule in molecules { molecule.is_within(balls.size) }
@@ -151,7 +151,7 @@ pub fn Side.of(terms: [Term], holes: Holes) -> Side {
       invariant balls.size == ball_count(terms[..at]) + made * term.model.balls.size
       invariant every element: Element {
         balls.count_of(element)
-          == element_count(terms[..at], element) + made * term.model.balls.count_of(element)
+          == ball_count_of(terms[..at], element) + made * term.model.balls.count_of(element)
       }
 
       invariant every stick: Stick { sticks_in(molecules, stick) == sticks.count_of(stick) }
@@ -199,7 +199,7 @@ fn parse_term(term: Str, holes: Holes, names: Names) -> Term {
     parse_count(written_count) else fail Problem.too_many_balls
   }
 
-  if count == 0 { fail Problem.bad_count(term) }
+  if count == 0 { fail Problem.zero_count(term) }
   term_of(count, name, holes, names)
 }
 

@@ -20,7 +20,7 @@ test "each name has its textbook formula" {
 
 test "mistakes are refused" {
   expect parse(each("", " ", "water +", "+ water", "2")) fails :missing_molecule
-  expect parse(each("0 water", "000 water")) fails :bad_count(_)
+  expect parse(each("0 water", "000 water")) fails :zero_count(_)
   expect parse("2 watter") fails :unknown_name("watter")
   expect parse("-1 water") fails :unknown_name("-1 water")
   expect parse("[NH4+]") fails :bad_smiles(_, :unclosed_bracket)

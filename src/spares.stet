@@ -97,7 +97,7 @@ fn piles_of(whole: Side) -> List<Pile> {
   for at, term in whole.terms {
     invariant balls_left(piles) == side.ball_count(whole.terms[..at])
     invariant every element: Element {
-      count_left(piles, element) == side.element_count(whole.terms[..at], element)
+      count_left(piles, element) == side.ball_count_of(whole.terms[..at], element)
     }
 
     piles.push(Pile { term, first: whole.term_starts[at], left: term.count })
@@ -135,7 +135,7 @@ fn Pile.take_last(edit self) -> Size {
 fn terms_of(piles: [Pile]) -> List<Term> {
   claim side.ball_count(result) == balls_left(piles)
   claim every element: Element {
-    side.element_count(result, element) == count_left(piles, element)
+    side.ball_count_of(result, element) == count_left(piles, element)
   }
 
   var terms = List<Term>()

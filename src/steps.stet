@@ -16,12 +16,17 @@ pub spec fn home(card: Card, target: Side, ball: Int) -> Int {
   target.molecule_of.get(atom) else -1
 }
 
-// Whether it's under the first molecule that it touches. If `may_be_early`, a pull may be sooner.
-spec fn is_placed(step: Step, card: Card, target: Side, may_be_early: Bool) -> Bool {
+// Whether it's under the first molecule that it touches. An add only touches one.
+spec fn is_on_time(step: Step, card: Card, target: Side) -> Bool {
   low = home(card, target, step.move.stick().low)
   high = home(card, target, step.move.stick().high)
-  if step.move is :add(_) { return step.molecule == low and step.molecule == high }
-  if may_be_early { step.molecule <= min(low, high) } else { step.molecule == min(low, high) }
+  step.molecule == min(low, high) and (step.move is :pull(_) or low == high)
+}
+
+// Whether it's a pull that's under an earlier molecule than any that it touches.
+spec fn is_early_pull(step: Step, card: Card, target: Side) -> Bool {
+  step.move is :pull(stick)
+    and step.molecule < min(home(card, target, stick.low), home(card, target, stick.high))
 }
 
 // The molecules are in the target's order, and each one's pulls come before its adds.
@@ -54,11 +59,13 @@ pub fn in_order(card: Card, target: Side) -> List<Step> {
   proved require card.target == target.model
   claim is_permutation(moves_of(result), card.moves)
   claim is_ranked(result)
-  claim every step in result { is_placed(step, card, target, true) }
+  claim every step in result {
+    is_on_time(step, card, target) or is_early_pull(step, card, target)
+  }
 
   // A molecule only takes a later one's pull if it ends with every stick in use.
   claim every step in result {
-    is_placed(step, card, target, false)
+    is_on_time(step, card, target)
       or card.start.sticks.size + sticks_taken_by(result, step.molecule)
         == max(card.start.sticks.size, card.target.sticks.size)
   }
@@ -113,8 +120,8 @@ pub fn in_order(card: Card, target: Side) -> List<Step> {
   placed = card.moves.map(move => Step { molecule: first_touched(move, molecule_of), move })
   prove moves_of(placed) == card.moves
   steps = ranked(placed)
-  prove every step in steps { is_placed(step, card, target, false) }
-  with_early_pulls(steps, max(card.target.sticks.size - card.start.sticks.size, 0))
+  prove every step in steps { is_on_time(step, card, target) }
+  with_early_pulls(steps, kit.sticks_needed(card.start, card.target) - card.start.sticks.size)
 }
 
 spec fn sticks_taken(steps: [Step]) -> Int {
@@ -132,24 +139,25 @@ spec fn is_no_later(step: Step, steps: [Step]) -> Bool {
   any was in steps { step.move == was.move and step.molecule <= was.molecule }
 }
 
-// The first adds use the spare sticks. Each one after those needs the stick of one more pull, so
-// that pull can't wait for a later molecule than the add's.
-fn with_early_pulls(steps: [Step], spare: Int) -> List<Step> {
-  proved require is_ranked(steps) and spare >= 0 and sticks_taken(steps) <= spare
+// The first adds use the `loose` sticks, which the lesson needs beyond the start's. Each add after
+// those needs the stick of one more pull, so that pull can't wait for a later molecule than the
+// add's.
+fn with_early_pulls(steps: [Step], loose: Int) -> List<Step> {
+  proved require is_ranked(steps) and loose >= 0 and sticks_taken(steps) <= loose
   claim is_permutation(moves_of(result), moves_of(steps))
   claim is_ranked(result)
   claim every step in result { is_no_later(step, steps) }
   claim every step in result {
-    steps.has(step) or sticks_taken_by(result, step.molecule) == spare
+    steps.has(step) or sticks_taken_by(result, step.molecule) == loose
   }
 
-  claim every done in 0..=result.size { sticks_taken(result[..done]) <= spare }
+  claim every done in 0..=result.size { sticks_taken(result[..done]) <= loose }
 
   adds = steps.filter(step => step.move is :add(_))
   var pulls = steps.filter(step => step.move is :pull(_))
   spec late = pulls
   for at, edit pull in pulls {
-    if adds.get(spare + at) is some(add) { pull.molecule = min(pull.molecule, add.molecule) }
+    if adds.get(loose + at) is some(add) { pull.molecule = min(pull.molecule, add.molecule) }
   }
 
   // No move has changed, and no pull is later than it was.
@@ -158,26 +166,26 @@ fn with_early_pulls(steps: [Step], spare: Int) -> List<Step> {
   prove is_ranked(adds)
   prove every step in pulls { step.move is :pull(_) }
   prove every step in adds { step.move is :add(_) }
-  prove adds.size <= pulls.size + spare
-  prove every k in 0..adds.size - spare { pulls[k].molecule <= adds[spare + k].molecule }
+  prove adds.size <= pulls.size + loose
+  prove every k in 0..adds.size - loose { pulls[k].molecule <= adds[loose + k].molecule }
   prove every k, step in pulls { steps.has(late[k]) and is_no_later(step, steps) }
   prove every step in adds { is_no_later(step, steps) }
   prove every step in pulls + adds { is_no_later(step, steps) }
 
   // So the sticks last to the end of each molecule, and then to each step within it.
-  prove every molecule: Int { sticks_taken_by(pulls + adds, molecule) <= spare } by {
-    each_add_has_a_stick(pulls, adds, spare, molecule)
+  prove every molecule: Int { sticks_taken_by(pulls + adds, molecule) <= loose } by {
+    each_add_has_a_stick(pulls, adds, loose, molecule)
   }
 
   // Where a pull was moved, none of them is left over.
   prove every k, step in pulls {
-    step == late[k] or sticks_taken_by(pulls + adds, step.molecule) >= spare
+    step == late[k] or sticks_taken_by(pulls + adds, step.molecule) >= loose
   } by {
-    if step != late[k] { an_early_pull_is_needed(late, pulls, adds, spare, k) }
+    if step != late[k] { an_early_pull_is_needed(late, pulls, adds, loose, k) }
   }
 
   prove every step in pulls + adds {
-    steps.has(step) or sticks_taken_by(pulls + adds, step.molecule) == spare
+    steps.has(step) or sticks_taken_by(pulls + adds, step.molecule) == loose
   }
 
   spec unranked = pulls + adds
@@ -186,9 +194,9 @@ fn with_early_pulls(steps: [Step], spare: Int) -> List<Step> {
     sticks_taken_by(early, molecule) == sticks_taken_by(unranked, molecule)
   }
 
-  prove every molecule: Int { sticks_taken_by(early, molecule) <= spare }
-  prove every done in 0..=early.size { sticks_taken(early[..done]) <= spare } by {
-    sticks_last(early, spare, done)
+  prove every molecule: Int { sticks_taken_by(early, molecule) <= loose }
+  prove every done in 0..=early.size { sticks_taken(early[..done]) <= loose } by {
+    sticks_last(early, loose, done)
   }
 
   early

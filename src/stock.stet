@@ -40,13 +40,12 @@ pub proof fn a_box_only_lasts_if_it_fits(box: Stock, card: Card, steps: [Step]) 
   prove in_use_after(card.start.sticks, moves_of(steps[..steps.size])) == card.target.sticks.size
 }
 
-// The two models must have the same balls. The sticks of the larger model are enough for any card,
-// since a molecule can take later pulls early.
+// The two models must have the same balls.
 pub fn needed(start: Model, target: Model) -> Stock {
   claim every element: Element { result.balls.count(element) == start.balls.count_of(element) }
   claim every box: Stock { box.covers(result) == box.fits(start, target) }
 
-  Stock { balls: Tally.of(start.balls), sticks: max(start.sticks.size, target.sticks.size) }
+  Stock { balls: Tally.of(start.balls), sticks: kit.sticks_needed(start, target) }
 }
 
 pub fn smallest_box(needs: [Stock]) -> Stock {

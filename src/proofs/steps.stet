@@ -1,38 +1,38 @@
 // Why a card can be followed in the order of its steps.
 part of steps
 
-proof fn each_add_has_a_stick(pulls: [Step], adds: [Step], spare: Int, molecule: Int) {
+proof fn each_add_has_a_stick(pulls: [Step], adds: [Step], loose: Int, molecule: Int) {
   require every step in pulls { step.move is :pull(_) }
   require every step in adds { step.move is :add(_) }
-  require is_ranked(adds), spare >= 0, adds.size <= pulls.size + spare
-  require every at in 0..adds.size - spare { pulls[at].molecule <= adds[spare + at].molecule }
-  claim sticks_taken_by(pulls + adds, molecule) <= spare
+  require is_ranked(adds), loose >= 0, adds.size <= pulls.size + loose
+  require every at in 0..adds.size - loose { pulls[at].molecule <= adds[loose + at].molecule }
+  claim sticks_taken_by(pulls + adds, molecule) <= loose
 
-  // The adds up to this molecule are the first few, and each beyond the spares has its own pull.
+  // The adds up to this molecule are the first few, and each has a loose stick or its own pull.
   spec due = adds.find_where(step => step.molecule > molecule) else adds.size
   prove adds == adds[..due] + adds[due..]
-  if due > spare {
-    prove every step in pulls[..due - spare] { step.molecule <= molecule }
-    prove sticks_taken_by(pulls, molecule) <= spare - due
+  if due > loose {
+    prove every step in pulls[..due - loose] { step.molecule <= molecule }
+    prove sticks_taken_by(pulls, molecule) <= loose - due
   }
 }
 
 // `late` has the pulls where they were, and `pulls` has some of them moved up to their adds.
-proof fn an_early_pull_is_needed(late: [Step], pulls: [Step], adds: [Step], spare: Int, at: Int) {
+proof fn an_early_pull_is_needed(late: [Step], pulls: [Step], adds: [Step], loose: Int, at: Int) {
   require every step in pulls { step.move is :pull(_) }
   require every step in adds { step.move is :add(_) }
-  require is_ranked(late), is_ranked(adds), spare >= 0, late.size == pulls.size
+  require is_ranked(late), is_ranked(adds), loose >= 0, late.size == pulls.size
   require every k, step in pulls {
-    step == late[k] or (spare + k < adds.size and step.molecule == adds[spare + k].molecule)
+    step == late[k] or (loose + k < adds.size and step.molecule == adds[loose + k].molecule)
   }
 
   require 0 <= at < pulls.size, pulls[at].molecule < late[at].molecule
-  claim sticks_taken_by(pulls + adds, pulls[at].molecule) >= spare
+  claim sticks_taken_by(pulls + adds, pulls[at].molecule) >= loose
 
   // The only pulls up to this molecule are those that its adds and earlier ones need.
   spec molecule = pulls[at].molecule
   spec due = adds.find_where(step => step.molecule > molecule) else adds.size
-  spec used = min(due - spare, pulls.size)
+  spec used = min(due - loose, pulls.size)
   prove sticks_taken_by(adds, molecule) >= due
   prove every k in used..pulls.size { pulls[k].molecule > molecule }
   prove pulls == pulls[..used] + pulls[used..]
@@ -40,13 +40,13 @@ proof fn an_early_pull_is_needed(late: [Step], pulls: [Step], adds: [Step], spar
 }
 
 // A molecule's pulls come first, so it has the most sticks in use at its start or its end.
-proof fn sticks_last(steps: [Step], spare: Int, done: Int) {
-  require is_ranked(steps), spare >= 0, 0 <= done <= steps.size
-  require every molecule: Int { sticks_taken_by(steps, molecule) <= spare }
-  claim sticks_taken(steps[..done]) <= spare
+proof fn sticks_last(steps: [Step], loose: Int, done: Int) {
+  require is_ranked(steps), loose >= 0, 0 <= done <= steps.size
+  require every molecule: Int { sticks_taken_by(steps, molecule) <= loose }
+  claim sticks_taken(steps[..done]) <= loose
 
   if done == 0 { return }
-  sticks_last(steps, spare, done - 1)
+  sticks_last(steps, loose, done - 1)
   spec step = steps[done - 1]
   if step.move is :add(_) { prove sticks_taken_by(steps[done..], step.molecule) >= 0 }
 }
@@ -65,7 +65,9 @@ spec fn is_order_of(steps: [Step], card: Card, target: Side) -> Bool {
   card.target == target.model
     and is_permutation(moves_of(steps), card.moves)
     and is_ranked(steps)
-    and every step in steps { is_placed(step, card, target, true) }
+    and every step in steps {
+      is_on_time(step, card, target) or is_early_pull(step, card, target)
+    }
 }
 
 // The card never pulls more of a stick than the start has, so any order would do.
