@@ -1,11 +1,11 @@
 // Reads a booklet's file, and finds every line that has a mistake.
+import ./formula_advice
 import ./kit { Element, HoleCount, Holes, Model }
 import ./names { Names }
 import ./side { Side, Term, ball_count, max_balls }
 import ./smiles
 import ./spaces
 import ./stock { Stock }
-import ./warnings
 
 pub data Booklet { holes: Holes, box: Stock?, entries: List<Entry>, warnings: List<Text> }
 
@@ -87,13 +87,13 @@ fn line_warnings(molecules: [Line], names: Names, entries: [Entry]) -> List<Text
   var found = List<(Size, Text)>()
   for line in molecules {
     named = names.find(line.label) else panic("each molecule's line has added its name")
-    if warnings.of_smiles(line.value, named.model) is some(warning) {
+    if formula_advice.molecule_warning(line.value, named.model) is some(warning) {
       found.push((line.number, warning))
     }
   }
 
   for entry in entries {
-    for warning in warnings.of_lesson(entry.start_terms, entry.target_terms) {
+    for warning in formula_advice.lesson_warnings(entry.start_terms, entry.target_terms) {
       found.push((entry.line, warning))
     }
   }

@@ -7,16 +7,16 @@ import cli
 import io
 import system
 import ./booklet { Booklet }
+import ./formula_advice
 import ./layout
 import ./lesson { Lesson }
 import ./old_module { DifferentParts, NoAnswer, WrongMatching, WrongPartsCheck }
-import ./refusals { describe, explain_smiles, is_allowed }
+import ./refusals { describe, is_allowed }
 import ./sheet { Sheet }
 import ./side { Side }
 import ./steps
 import ./stock { Stock }
 import ./summary { Outcome }
-import ./warnings
 
 const work_per_effort = 1_000_000
 
@@ -61,7 +61,7 @@ fn plan(start: Side, target: Side, effort: Effort) -> Lesson {
     fail match e {
       DifferentParts(parts) => Failure {
         trouble: :different_parts,
-        messages: [describe(parts) + explain_smiles(start, target)],
+        messages: [describe(parts) + formula_advice.explanation(start.terms, target.terms)],
       }
       WrongPartsCheck(_) => Failure {
         trouble: :no_card,
@@ -105,7 +105,10 @@ fn print_card(start_text: Str, target_text: Str, effort: Effort) {
     any Lesson.plan(_, _, _) failed DifferentParts(parts) {
       messages.size == 1
         and messages[0]
-          == describe(parts) + explain_smiles(side.parse(start_text), side.parse(target_text))
+          == describe(parts) + formula_advice.explanation(
+            side.parse(start_text).terms,
+            side.parse(target_text).terms,
+          )
     }
   }
 
@@ -118,7 +121,7 @@ fn print_card(start_text: Str, target_text: Str, effort: Effort) {
   lesson = plan(start, target, effort)
 
   // This waits for the parts check, since sides that are refused get no warnings.
-  report(warnings.of_lesson(start.terms, target.terms))
+  report(formula_advice.lesson_warnings(start.terms, target.terms))
   io.write_stdout(layout.text(Sheet.of(start, target, lesson))) catch e {
     fail Failure { trouble: :no_card, messages: ["the card is incomplete: {e}"] }
   }

@@ -1,5 +1,6 @@
 // Says why a lesson that was read can't have a card.
 import ./booklet { Booklet }
+import ./formula_advice
 import ./kit { Model }
 import ./old_module { DifferentParts }
 import ./parts { Mismatch }
@@ -23,18 +24,6 @@ pub fn describe(found: DifferentParts) -> Text {
   })
 
   "the two sides need the same balls, but {counts.join(", and ")}"
-}
-
-// Someone who writes CO for the gas gets hydrogens that they didn't ask for, and with no card
-// there's no formula to show that. This is empty if both sides have only built-in names.
-pub fn explain_smiles(start: Side, target: Side) -> Text {
-  var readings = Set<Text>()
-  for term in start.terms + target.terms {
-    if term.source != :built_in_name { readings.add(side.was_read_as(term.name, term.model)) }
-  }
-
-  if readings.is_empty() { return "" }
-  ". {readings.keys().join(", and ")}. An atom in brackets gets no unwritten hydrogens, as in [C]=O."
 }
 
 pub spec fn is_allowed(start: Model, target: Model, box: Stock?) -> Bool {
@@ -62,7 +51,8 @@ fn of_lesson(start: Side, target: Side, box: Stock?) -> Text? {
 
   mismatches = parts.differences(start.model, target.model)
   if not mismatches.is_empty() {
-    return describe(DifferentParts { mismatches }) + explain_smiles(start, target)
+    return describe(DifferentParts { mismatches })
+      + formula_advice.explanation(start.terms, target.terms)
   }
 
   shortages = stock.shortages(stock.needed(start.model, target.model), try box)

@@ -1,5 +1,6 @@
 // What a card says, before it's laid out.
 import ./card { Card, Move }
+import ./formula
 import ./kit { Bond, Model, Stick }
 import ./labels { label }
 import ./lesson { Lesson }
@@ -189,9 +190,9 @@ fn entry(molecule: Molecule, model: Model, names: [Text]) -> Text {
   })
 
   prove bonds == molecule.bonds.map(bond => bond_text(bond, names))
-  formula = side.formula(model.balls[molecule.first..molecule.end])
+  balls = model.balls[molecule.first..molecule.end]
   contents = if bonds.is_empty() { names[molecule.first] } else { bonds.join(" ") }
-  "{molecule.name} ({formula}): {contents}"
+  "{molecule.name} ({formula.of_balls(balls)}): {contents}"
 }
 
 fn bond_symbol(sticks: Int) -> Str {

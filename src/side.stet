@@ -1,10 +1,10 @@
 // One side of a rebuild, such as "methane + 2 O=O".
 import ./catalog { Known }
+import ./formula_advice
 import ./kit { Bond, Element, Holes, Model, Stick, order_in }
 import ./names { Names }
 import ./smiles
 import ./spaces
-import ./tally { Tally }
 
 pub const max_balls = 100_000
 
@@ -81,17 +81,8 @@ pub fn Problem.message(self) -> Text {
       "no molecule is named \"{name}\". Use SMILES, or one of: {built_in_names()}"
     :bad_smiles(text, problem) =>
       "\"{text}\" is neither a known name nor usable SMILES: {problem.message()}."
-        + formula_hint(text)
+        + formula_advice.hint(text)
     :cannot_build(name, problem) => "\"{name}\" can't be built: {problem.message()}."
-  }
-}
-
-fn formula_hint(text: Str) -> Str {
-  is_like_formula = text.bytes.all(byte => byte.is_letter() or byte.is_digit())
-  if is_like_formula {
-    " A formula such as H2O doesn't give the bonds, so it isn't read."
-  } else {
-    ""
   }
 }
 
@@ -237,18 +228,3 @@ fn begins_a_symbol(letter: u8) -> Bool {
 
 // `text` is all digits, so this is only none for a count that's too large to hold.
 fn parse_count(text: Str) -> Size? { Size.of(try text.to_int()) }
-
-pub fn was_read_as(text: Str, model: Model) -> Text { "{text} was read as {formula(model.balls)}" }
-
-// Returns a formula such as C2H6O.
-pub fn formula(balls: [Element]) -> Text {
-  tally = Tally.of(balls)
-  var text = ""
-  for element in Element.all {
-    count = tally.count(element)
-    if count > 0 { text.add(element.symbol) }
-    if count > 1 { text.add_int(count) }
-  }
-
-  text
-}

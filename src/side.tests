@@ -1,3 +1,4 @@
+import ./formula
 import ./plain
 
 test "counts, names and SMILES can be mixed" {
@@ -9,13 +10,6 @@ test "counts, names and SMILES can be mixed" {
   expect parsed.molecule_of == [0, 0, 0, 1, 1, 2, 2, 3, 3, 3]
   expect parsed.model.sticks[4..]
     == [Stick.between(3, 4), Stick.between(5, 6), Stick.between(7, 8), Stick.between(7, 9)]
-}
-
-test "each name has its textbook formula" {
-  expect Known.all.map(known => formula(parse(known.title).model.balls)).join(" ")
-    == "C2H4O C2H4O2 C3H6O H3N C9H8O4 C6H6 C4H10 CO2 CO Cl2 C2H6O C2H6 C2H6O C2H4 C4H8O2 C2H2 "
-      + "C6H12O6 C6H12O6 C2H5NO2 H2 HCl H2O2 C4H10 CH4 CH4O N2 C8H18 O2 C3H8 C7H6O3 C12H22O11 "
-      + "CH4N2O H2O"
 }
 
 test "mistakes are refused" {
@@ -84,7 +78,7 @@ fn own_names() -> Names {
 // Gives a side's title and its formula.
 fn reading(text: Str) -> Text {
   parsed = parse(text, Holes(), own_names())
-  "{parsed.title}: {formula(parsed.model.balls)}"
+  "{parsed.title}: {formula.of_balls(parsed.model.balls)}"
 }
 
 test "my names ignore case and extra spaces, and keep my spelling" {
