@@ -2,10 +2,11 @@
 import ./formula_advice
 import ./kit { Element, HoleCount, Holes, Model }
 import ./names { Names }
-import ./side { Side, Term, ball_count, max_balls }
+import ./side { Side }
 import ./smiles
 import ./spaces
 import ./stock { Stock }
+import ./terms { Term, ball_count, max_balls }
 
 pub data Booklet { holes: Holes, box: Stock?, entries: List<Entry>, warnings: List<Text> }
 
@@ -235,7 +236,7 @@ fn stand_in() -> Model {
 fn name_problem(name: Str, names: Names) -> Str? {
   if name.has('+') or name.has('>') { return "can't have + or >" }
   if smiles.is_smiles(name) { return "reads as SMILES" }
-  if side.is_count_and_molecule(name, names) { return "reads as a count and a molecule" }
+  if terms.is_count_and_molecule(name, names) { return "reads as a count and a molecule" }
   none
 }
 
@@ -252,7 +253,7 @@ fn parse_entry(line: Line, holes: Holes, names: Names) -> Entry {
 }
 
 fn parse_side(which: Str, text: Str, holes: Holes, names: Names) -> List<Term> {
-  side.parse_terms(text, holes, names) catch e {
+  terms.parse(text, holes, names) catch e {
     fail Mistake { message: "in the {which}, {e.message()}" }
   }
 }

@@ -2,8 +2,8 @@
 // CO is the SMILES for methanol.
 import ./formula
 import ./kit { Element, Model }
-import ./side { Term }
 import ./tally { Tally }
+import ./terms { Term }
 
 // Ends the message about a text that isn't usable SMILES.
 pub fn hint(text: Str) -> Str {

@@ -1,7 +1,9 @@
 // Slow, obvious versions for the tests to compare with, and models to try them on.
 import random
 import ./kit { Element, HoleCount, Holes, Model, Stick }
+import ./names { Names }
 import ./side { Side }
+import ./terms
 
 // Tries every way to give each ball an atom of its element.
 pub fn fewest_moves(start: Model, target: Model) -> Int {
@@ -98,6 +100,12 @@ pub fn all_with_holes(count: HoleCount) -> Holes {
   var holes = Holes()
   for element in Element.all { holes.set(element, count) }
   holes
+}
+
+// Reads a side for a kit whose balls all have `count` holes.
+pub fn model_with_holes(text: Str, count: HoleCount) -> Model {
+  holes = all_with_holes(count)
+  Side.of(terms.parse(text, holes, Names()), holes).model
 }
 
 // Shuffles the balls, and pushes sticks into them at random.

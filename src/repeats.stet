@@ -2,7 +2,8 @@
 // one.
 import ./kit { Element }
 import ./matching { Matching }
-import ./side { Side, Term }
+import ./side { Side }
+import ./terms { Term, ball_count, ball_count_of }
 
 pub spec fn divides(divisor: Int, terms: [Term]) -> Bool {
   divisor > 0 and every term in terms { term.count % divisor == 0 }
@@ -40,9 +41,9 @@ pub fn single(whole: Side, copies: Size) -> Side {
   for at, term in whole.terms {
     // The earlier terms have been divided, and so have their balls.
     invariant terms == whole.terms[..at].map(done => Term { ..done, count: done.count / copies })
-    invariant side.ball_count(terms) <= side.ball_count(whole.terms[..at])
+    invariant ball_count(terms) <= ball_count(whole.terms[..at])
     invariant every element: Element {
-      side.ball_count_of(whole.terms[..at], element) == copies * side.ball_count_of(terms, element)
+      ball_count_of(whole.terms[..at], element) == copies * ball_count_of(terms, element)
     }
 
     terms.push(Term { ..term, count: term.count / copies })

@@ -58,10 +58,10 @@ test "no matching of a random model takes fewer moves" {
 }
 
 test "no matching takes fewer moves, whatever holes the balls have" {
-  parts = side.parse(
+  parts = plain.model_with_holes(
     each("2 [Al] + 5 [H]", "3 [Fe] + 4 [O]", "2 [C] + 3 [Cl] + 3 [H]", "2 [Zn] + 2 [Cu] + 3 [Si]"),
-    plain.all_with_holes(1),
-  ).model.balls
+    1,
+  ).balls
   var rng = random.new(8)
   for _ in 0..150 {
     var holes = Holes()
@@ -233,9 +233,9 @@ test "the search stops before it makes a table that's too large, whatever work i
 }
 
 test "the limit on a table covers a kit's own balls, if they have two holes or more" {
-  iron = side.parse("10001 [Fe]", plain.all_with_holes(1)).model
+  iron = plain.model_with_holes("10001 [Fe]", 1)
   expect best_matching(iron, iron, 1_000_000_000_000_000).is_complete
-  model = side.parse(each("10001 [Fe]", "3334 [H][H][H]"), plain.all_with_holes(2)).model
+  model = plain.model_with_holes(each("10001 [Fe]", "3334 [H][H][H]"), 2)
   expect not best_matching(model, model, 1_000_000_000_000_000).is_complete
 }
 

@@ -3,7 +3,8 @@
 import ./kit { Element, Model, Stick }
 import ./matching { Matching }
 import ./parts
-import ./side { Side, Term, max_balls }
+import ./side { Side }
+import ./terms { Term, ball_count, ball_count_of, max_balls }
 
 // The lesson that's left without the spares.
 pub type Rest {
@@ -95,9 +96,9 @@ fn piles_of(whole: Side) -> List<Pile> {
 
   var piles = List<Pile>()
   for at, term in whole.terms {
-    invariant balls_left(piles) == side.ball_count(whole.terms[..at])
+    invariant balls_left(piles) == ball_count(whole.terms[..at])
     invariant every element: Element {
-      count_left(piles, element) == side.ball_count_of(whole.terms[..at], element)
+      count_left(piles, element) == ball_count_of(whole.terms[..at], element)
     }
 
     piles.push(Pile { term, first: whole.term_starts[at], left: term.count })
@@ -133,14 +134,12 @@ fn Pile.take_last(edit self) -> Size {
 }
 
 fn terms_of(piles: [Pile]) -> List<Term> {
-  claim side.ball_count(result) == balls_left(piles)
-  claim every element: Element {
-    side.ball_count_of(result, element) == count_left(piles, element)
-  }
+  claim ball_count(result) == balls_left(piles)
+  claim every element: Element { ball_count_of(result, element) == count_left(piles, element) }
 
   var terms = List<Term>()
   for at, pile in piles {
-    invariant side.ball_count(terms) == balls_left(piles[..at])
+    invariant ball_count(terms) == balls_left(piles[..at])
 
     if pile.left > 0 { terms.push(Term { ..pile.term, count: pile.left }) }
   }

@@ -1,9 +1,7 @@
 import ./plain
-import ./side
 
 fn need_of(start: Str, target: Str) -> Stock {
-  holes = plain.all_with_holes(6)
-  needed(side.parse(start, holes).model, side.parse(target, holes).model)
+  needed(plain.model_with_holes(start, 6), plain.model_with_holes(target, 6))
 }
 
 test "a lesson needs the sticks of whichever side has more" {
