@@ -12,13 +12,14 @@ import ./spares { Rest }
 pub type Lesson {
   pub readonly card: Card,
   pub readonly old_card: Card,
-  pub readonly is_shortest: Bool,  // only if a search of the whole lesson ran to its end
+  // whether the card says so, or else that the search stopped early
+  pub readonly is_shortest: Bool,
 }
   // The card never takes more moves than the old one.
   claim @card.moves.size <= @old_card.moves.size
 
-// Whether its card says so. One with no moves is the shortest, however far the search got.
-pub fn Lesson.stopped_early(self) -> Bool { not @is_shortest and not @card.moves.is_empty() }
+  // A card with no moves is the shortest, however far the search got.
+  claim if @card.moves.is_empty() { @is_shortest }
 
 // `best` calls itself, so this is the call to name in a claim about the lesson that was asked for.
 pub fn Lesson.plan(start: Side, target: Side, max_work: Size) -> Lesson {
@@ -52,15 +53,16 @@ fn Lesson.best(start: Side, target: Side, max_work: Size) -> Lesson {
     result.card.start == start.model and result.card.target == target.model
   }
 
-  // The old card is always the whole lesson's. So is the card, unless it's a shorter one that isn't
-  // called the shortest.
+  // The old card is always the whole lesson's. So is the card, unless it's a shorter one that's
+  // only called the shortest if it has no moves.
   claim if succeeds {
     any Lesson.search(from, to, _) returned found {
       from == start.model
         and to == target.model
         and result.old_card == found.old_card
         and (result == found
-          or (result.card.moves.size < found.card.moves.size and not result.is_shortest))
+          or (result.card.moves.size < found.card.moves.size
+            and result.is_shortest == result.card.moves.is_empty()))
     }
   }
 
@@ -134,7 +136,7 @@ fn Lesson.use_if_shorter(edit self, matching: Matching, moves: Int) {
   @card = card
 
   // A still shorter card may mix the balls of two copies, or use those of a spare.
-  @is_shortest = false
+  @is_shortest = @card.moves.is_empty()
 }
 
 fn Lesson.search(start: Model, target: Model, max_work: Size) -> Lesson {
@@ -155,8 +157,8 @@ fn Lesson.search(start: Model, target: Model, max_work: Size) -> Lesson {
     old_module.describes(from, start) and old_module.describes(to, target)
   }
 
-  // A card is only called the shortest if it's from a search that ran to its end.
-  claim if succeeds and result.is_shortest {
+  // A card that has moves is only called the shortest if it's from a search that ran to its end.
+  claim if succeeds and result.is_shortest and not result.card.moves.is_empty() {
     found = search.best_matching(start, target, max_work)
     found.is_complete and result.card.matching == found.matching
   }
@@ -192,8 +194,8 @@ fn Lesson.search(start: Model, target: Model, max_work: Size) -> Lesson {
 
   // A search that stops early may not have caught up with the old module.
   if card.moves.size > old_card.moves.size {
-    return Lesson { card: old_card, old_card, is_shortest: false }
+    return Lesson { card: old_card, old_card, is_shortest: old_card.moves.is_empty() }
   }
 
-  Lesson { card, old_card, is_shortest: found.is_complete }
+  Lesson { card, old_card, is_shortest: found.is_complete or card.moves.is_empty() }
 }

@@ -42,7 +42,8 @@ test "a repeated lesson's card is the one for the whole, unless copies take fewe
     lesson = Lesson.plan(start, target, max_work)
     if copies * single.card.moves.size < whole.card.moves.size {
       expect lesson.card.matching == repeats.copied(single.card.matching, start, target, copies)
-      expect lesson.old_card == whole.old_card and not lesson.is_shortest
+      expect lesson.old_card == whole.old_card
+      expect lesson.is_shortest == lesson.card.moves.is_empty()
       copied += 1
     } else {
       expect lesson == whole
@@ -66,7 +67,8 @@ test "a lesson has the rest's moves just if they're fewer than it would otherwis
     lesson = Lesson.plan(start, target, max_work)
     if own.moves.size < whole.card.moves.size {
       expect lesson.card.matching == rest.with_spares(own.matching)
-      expect lesson.old_card == whole.old_card and not lesson.is_shortest
+      expect lesson.old_card == whole.old_card
+      expect lesson.is_shortest == lesson.card.moves.is_empty()
       shortened += 1
     } else {
       expect lesson == whole

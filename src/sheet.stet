@@ -124,7 +124,7 @@ pub fn Sheet.of(start: Side, target: Side, lesson: Lesson) -> Sheet {
 
   claim states_counts(result.comparison, lesson.card.moves.size, lesson.old_card.moves.size)
   claim result.certainty
-    == if lesson.is_shortest or lesson.card.moves.is_empty() {
+    == if lesson.is_shortest {
       "No card can take fewer moves."
     } else {
       "The search stopped early, so there may be a shorter card."
@@ -238,6 +238,6 @@ fn comparison(lesson: Lesson) -> Text {
 }
 
 fn certainty(lesson: Lesson) -> Text {
-  if not lesson.stopped_early() { return "No card can take fewer moves." }
+  if lesson.is_shortest { return "No card can take fewer moves." }
   "The search stopped early, so there may be a shorter card."
 }

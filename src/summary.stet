@@ -3,13 +3,13 @@ import ./lesson { Lesson }
 import ./stock { Stock }
 
 // What's kept of a lesson once its card is printed.
-pub data Outcome { moves: Size, old_moves: Size, stopped_early: Bool }
+pub data Outcome { moves: Size, old_moves: Size, is_shortest: Bool }
 
 pub fn Outcome.of(lesson: Lesson) -> Outcome {
   Outcome {
     moves: lesson.card.moves.size,
     old_moves: lesson.old_card.moves.size,
-    stopped_early: lesson.stopped_early(),
+    is_shortest: lesson.is_shortest,
   }
 }
 
@@ -18,7 +18,7 @@ pub fn text(outcomes: [Outcome], smallest_box: Stock) -> Text {
   old_moves = outcomes.sum(outcome => Int(outcome.old_moves))
   var stopped = List<Text>()
   for at, outcome in outcomes {
-    if outcome.stopped_early { stopped.push("{at + 1}") }
+    if not outcome.is_shortest { stopped.push("{at + 1}") }
   }
 
   "Lessons: {outcomes.size}\n"
