@@ -1,8 +1,7 @@
 // Makes the new card, beside the old one that it replaces.
 import ./card { Card }
-import ./kit { Model }
 import ./matching { Matching }
-import ./old_module { DifferentParts, NoAnswer, OldModule, WrongMatching, WrongPartsCheck }
+import ./old_module { OldModule, Problem, checked_matching }
 import ./parts
 import ./repeats
 import ./search
@@ -15,51 +14,36 @@ pub type Lesson {
   // whether the card says so, or else that the search stopped early
   pub readonly is_shortest: Bool,
 }
-  // The card never takes more moves than the old one.
+  // The card is for the same rebuild as the old one, and never takes more moves.
+  claim @card.start == @old_card.start and @card.target == @old_card.target
   claim @card.moves.size <= @old_card.moves.size
 
   // A card with no moves is the shortest, however far the search got.
   claim if @card.moves.is_empty() { @is_shortest }
 
-// `best` calls itself, so this is the call to name in a claim about the lesson that was asked for.
-pub fn Lesson.plan(start: Side, target: Side, max_work: Size) -> Lesson {
-  proved require start.model.holes == target.model.holes
-  claim if succeeds {
-    result.card.start == start.model and result.card.target == target.model
-  }
-
-  claim if succeeds {
-    any Lesson.best(from, to, work) returned found {
-      from == start and to == target and work == max_work and result == found
-    }
-  }
-
-  claim fails == Lesson.search failed _
-  claim (fails DifferentParts(_)) == Lesson.search failed DifferentParts(_)
-  claim if fails DifferentParts(found) {
-    not parts.are_same(start.model, target.model)
-      and parts.are_listed(found.mismatches, start.model, target.model)
-  }
-
-  Lesson.best(start, target, max_work)
+spec fn is_for(card: Card, start: Side, target: Side) -> Bool {
+  card.start == start.model and card.target == target.model
 }
 
 // Searches the whole lesson, and then plans the smaller ones that it's made of, each as if it had
 // been asked for. Copies of the single lesson's card are used if they take fewer moves, and the
 // rest's card if it takes fewer still.
-fn Lesson.best(start: Side, target: Side, max_work: Size) -> Lesson {
+pub fn Lesson.plan(start: Side, target: Side, max_work: Size) -> Lesson {
   proved require start.model.holes == target.model.holes
+  claim if succeeds { is_for(result.card, start, target) }
+
+  // The old card is always the whole lesson's, with the old module's own matching.
   claim if succeeds {
-    result.card.start == start.model and result.card.target == target.model
+    any checked_matching(from, to) returned matching {
+      from == start.model and to == target.model and result.old_card.matching == matching
+    }
   }
 
-  // The old card is always the whole lesson's. So is the card, unless it's a shorter one that's
-  // only called the shortest if it has no moves.
+  // The card is the whole lesson's too, unless it's a shorter one, which is only called the
+  // shortest if it has no moves.
   claim if succeeds {
-    any Lesson.search(from, to, _) returned found {
-      from == start.model
-        and to == target.model
-        and result.old_card == found.old_card
+    any Lesson.search_whole(_, _) returned found {
+      result.old_card == found.old_card
         and (result == found
           or (result.card.moves.size < found.card.moves.size
             and result.is_shortest == result.card.moves.is_empty()))
@@ -69,7 +53,7 @@ fn Lesson.best(start: Side, target: Side, max_work: Size) -> Lesson {
   // Repeating a lesson k times never takes more than k times the moves.
   spec k = repeats.copy_count(start, target)
   claim if succeeds and k > 1 {
-    any Lesson.best(from, to, _) returned found {
+    any Lesson.plan(from, to, _) returned found {
       from == repeats.single(start, k)
         and to == repeats.single(target, k)
         and result.card.moves.size <= k * found.card.moves.size
@@ -78,37 +62,44 @@ fn Lesson.best(start: Side, target: Side, max_work: Size) -> Lesson {
 
   // A lesson never takes more moves than it does without its spares.
   claim if succeeds and not result.card.moves.is_empty() and Rest.of(start, target) is some(rest) {
-    any Lesson.best(from, to, _) returned found {
+    any Lesson.plan(from, to, _) returned found {
       from == rest.start and to == rest.target and result.card.moves.size <= found.card.moves.size
     }
   }
 
-  claim before Lesson.search(_, _, work) { work == max_work }
+  claim before Lesson.search_whole(_, work) { work == max_work }
 
   // Where there are no spares, only the whole lesson and the single one are searched.
-  claim before Lesson.search(from, to, _) {
-    (from == start.model and to == target.model)
+  claim before Lesson.search_whole(card, _) {
+    is_for(card, start, target)
       or Rest.of(start, target) is not none
       or (k > 1
-        and ((from == repeats.single(start, k).model and to == repeats.single(target, k).model)
+        and (is_for(card, repeats.single(start, k), repeats.single(target, k))
           or Rest.of(repeats.single(start, k), repeats.single(target, k)) is not none))
   }
 
-  // It only fails as a search does, and any parts that differ are those of the whole lesson.
-  claim fails == Lesson.search failed _
-  claim (fails DifferentParts(_)) == Lesson.search failed DifferentParts(_)
-  claim if succeeds { parts.are_same(start.model, target.model) }
-  claim if fails DifferentParts(found) {
-    not parts.are_same(start.model, target.model)
-      and parts.are_listed(found.mismatches, start.model, target.model)
+  // Python is asked once for each search, by `checked_matching`, whose claims say when it fails.
+  claim never uses OldModule except [checked_matching]
+  claim if succeeds {
+    checked_matching.calls.size == Lesson.search_whole.calls.size
   }
 
-  var lesson = Lesson.search(start.model, target.model, max_work)
+  claim fails == checked_matching failed _
+  claim every checked_matching(_, _) failed problem { fails Problem(same) and same == problem }
+
+  // The parts check is the whole lesson's, since a smaller one then has the same balls too.
+  claim if succeeds { parts.are_same(start.model, target.model) }
+  claim if fails Problem.different_parts(found) {
+    parts.differ_by(found, start.model, target.model)
+  }
+
+  old_card = Card(start.model, target.model, checked_matching(start.model, target.model))
+  var lesson = Lesson.search_whole(old_card, max_work)
   copies = repeats.copy_count(start, target)
   if copies > 1 {
     (one_start, one_target) = (repeats.single(start, copies), repeats.single(target, copies))
     proof repeats.a_single_lesson_is_not_repeated(start, target, one_start, one_target)
-    single = Lesson.best(one_start, one_target, max_work)
+    single = Lesson.plan(one_start, one_target, max_work)
     lesson.use_if_shorter(
       repeats.copied(single.card.matching, start, target, copies),
       copies * single.card.moves.size,
@@ -116,7 +107,7 @@ fn Lesson.best(start: Side, target: Side, max_work: Size) -> Lesson {
   }
 
   if not lesson.card.moves.is_empty() and Rest.of(start, target) is some(rest) {
-    card = Lesson.best(rest.start, rest.target, max_work).card
+    card = Lesson.plan(rest.start, rest.target, max_work).card
     lesson.use_if_shorter(rest.with_spares(card.matching), card.moves.size)
   }
 
@@ -126,6 +117,12 @@ fn Lesson.best(start: Side, target: Side, max_work: Size) -> Lesson {
 // `matching` was made from a smaller lesson's, and takes `moves`.
 fn Lesson.use_if_shorter(edit self, matching: Matching, moves: Int) {
   proved require @card.start.holes == @card.target.holes
+  claim @old_card == old @old_card
+  claim if moves < old @card.moves.size {
+    @card.moves.size == moves and @is_shortest == (moves == 0)
+  } else {
+    self == old self
+  }
 
   if moves >= @card.moves.size { return }
   card = Card(@card.start, @card.target, matching)
@@ -139,58 +136,19 @@ fn Lesson.use_if_shorter(edit self, matching: Matching, moves: Int) {
   @is_shortest = @card.moves.is_empty()
 }
 
-fn Lesson.search(start: Model, target: Model, max_work: Size) -> Lesson {
-  proved require start.holes == target.holes
-  claim if succeeds { result.card.start == start and result.card.target == target }
-  claim if succeeds {
-    result.old_card.start == start and result.old_card.target == target
-  }
-
-  // The old card has Python's own matching, for these two models.
-  claim if succeeds {
-    any OldModule.match_atoms(_, _) returned :ok(atom_of) {
-      result.old_card.matching.atom_of == atom_of
-    }
-  }
-
-  claim before OldModule.match_atoms(from, to) {
-    old_module.describes(from, start) and old_module.describes(to, target)
-  }
+// Makes one search of all the old card's balls, with no regard to copies or spares.
+fn Lesson.search_whole(take old_card: Card, max_work: Size) -> Lesson {
+  proved require old_card.start.holes == old_card.target.holes
+  claim result.old_card == old old_card
 
   // A card that has moves is only called the shortest if it's from a search that ran to its end.
-  claim if succeeds and result.is_shortest and not result.card.moves.is_empty() {
-    found = search.best_matching(start, target, max_work)
+  claim if result.is_shortest and not result.card.moves.is_empty() {
+    found = search.best_matching(result.old_card.start, result.old_card.target, max_work)
     found.is_complete and result.card.matching == found.matching
   }
 
-  // The parts check is as `checked_matching` has it.
-  claim OldModule.check_parts.calls.size <= 1 and OldModule.match_atoms.calls.size <= 1
-  claim before OldModule.check_parts(from, to) {
-    old_module.are_symbols(from, start) and old_module.are_symbols(to, target)
-  }
-
-  claim if succeeds { parts.are_same(start, target) }
-  claim if fails DifferentParts(found) {
-    not parts.are_same(start, target) and parts.are_listed(found.mismatches, start, target)
-  }
-
-  claim (fails NoAnswer(_)) == old_module.a_call_broke_off()
-  claim if fails WrongPartsCheck(_) {
-    any OldModule.check_parts(_, _) returned :ok(mismatches) {
-      mismatches != parts.differences(start, target)
-    }
-  }
-
-  claim if fails WrongMatching(_) {
-    parts.are_same(start, target)
-      and any OldModule.match_atoms(_, _) returned :ok(atom_of) {
-        every right: Matching { right.atom_of != atom_of or not right.fits(start, target) }
-      }
-  }
-
-  old_card = Card(start, target, old_module.checked_matching(start, target))
-  found = search.best_matching(start, target, max_work)
-  card = Card(start, target, found.matching)
+  found = search.best_matching(old_card.start, old_card.target, max_work)
+  card = Card(old_card.start, old_card.target, found.matching)
 
   // A search that stops early may not have caught up with the old module.
   if card.moves.size > old_card.moves.size {

@@ -1,9 +1,14 @@
 import random
+import ./kit { Model }
 import ./plain
 import ./side
 
+fn searched(start: Model, target: Model, max_work: Size) -> Lesson {
+  Lesson.search_whole(Card(start, target, checked_matching(start, target)), max_work)
+}
+
 test "the old card is kept if the search stops before it does as well" {
-  lesson = Lesson.search(side.parse("CCO").model, side.parse("OCC").model, 0)
+  lesson = searched(side.parse("CCO").model, side.parse("OCC").model, 0)
   expect lesson.card == lesson.old_card and lesson.card.moves.is_empty()
 }
 
@@ -15,7 +20,7 @@ test "wherever the search stops, a card that's called the shortest is" {
     target = plain.random_model(parts, edit rng)
     fewest = plain.fewest_moves(start, target)
     for max_work in 0..3000 by 130 {
-      lesson = Lesson.search(start, target, max_work)
+      lesson = searched(start, target, max_work)
       expect fewest <= lesson.card.moves.size <= lesson.old_card.moves.size
       if lesson.is_shortest {
         expect lesson.card.moves.size == fewest
@@ -37,7 +42,7 @@ test "a repeated lesson's card is the one for the whole, unless copies take fewe
     max_work = rng.below(200_000)
     start = plain.side_of(plain.repeated(from, copies))
     target = plain.side_of(plain.repeated(to, copies))
-    whole = Lesson.search(start.model, target.model, max_work)
+    whole = searched(start.model, target.model, max_work)
     single = Lesson.plan(plain.side_of(from), plain.side_of(to), max_work)
     lesson = Lesson.plan(start, target, max_work)
     if copies * single.card.moves.size < whole.card.moves.size {
@@ -61,7 +66,7 @@ test "a lesson has the rest's moves just if they're fewer than it would otherwis
     (from, to) = plain.with_spares(ours, theirs, edit rng)
     max_work = rng.below(200_000)
     (start, target) = (plain.side_of(from), plain.side_of(to))
-    whole = Lesson.search(start.model, target.model, max_work)
+    whole = searched(start.model, target.model, max_work)
     rest = Rest.of(start, target) else panic("it has spares")
     own = Lesson.plan(rest.start, rest.target, max_work).card
     lesson = Lesson.plan(start, target, max_work)

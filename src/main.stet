@@ -10,7 +10,8 @@ import ./booklet { Booklet }
 import ./formula_advice
 import ./layout
 import ./lesson { Lesson }
-import ./old_module { DifferentParts, NoAnswer, WrongMatching, WrongPartsCheck }
+import ./old_module { Problem, checked_matching }
+import ./parts
 import ./refusals { describe, is_allowed }
 import ./sheet { Sheet }
 import ./side { Side }
@@ -44,34 +45,46 @@ table Trouble     | exit_code: u8 {
 
 type Failure { trouble: Trouble, messages: List<Text> }
 
+fn Failure.new(trouble: Trouble, message: Str) -> Failure {
+  Failure { trouble, messages: [message] }
+}
+
 fn report(messages: [Text]) {
   for message in messages { Log.line("rebuild: {system.unquoted_line(message)}") }
 }
 
 fn read_side(name: Str, text: Str) -> Side {
-  side.parse(text) catch e {
-    fail Failure { trouble: :bad_input, messages: ["{name}: {e.message()}"] }
-  }
+  side.parse(text) catch e { fail Failure(:bad_input, "{name}: {e.message()}") }
 }
 
-fn plan(start: Side, target: Side, effort: Effort) -> Lesson {
+// Turns each problem that `Lesson.plan` may have into the failure that a user sees.
+fn plan_or_refuse(start: Side, target: Side, effort: Effort) -> Lesson {
   proved require start.model.holes == target.model.holes
+  claim if succeeds {
+    any Lesson.plan(from, to, work) returned found {
+      from == start and to == target and work == effort * work_per_effort and result == found
+    }
+  }
+
+  // Sides are said to differ just if the parts check found that they do, and by what it found.
+  claim fails == checked_matching failed _
+  claim (fails Failure { trouble: :different_parts, .. })
+    == checked_matching failed Problem.different_parts(_)
+  claim if fails Failure { trouble: :different_parts, messages } {
+    any checked_matching(_, _) failed Problem.different_parts(found) {
+      parts.differ_by(found, start.model, target.model)
+        and messages.size == 1
+        and messages[0] == describe(found) + formula_advice.explanation(start.terms, target.terms)
+    }
+  }
 
   Lesson.plan(start, target, effort * work_per_effort) catch e {
     fail match e {
-      DifferentParts(parts) => Failure {
-        trouble: :different_parts,
-        messages: [describe(parts) + formula_advice.explanation(start.terms, target.terms)],
-      }
-      WrongPartsCheck(_) => Failure {
-        trouble: :no_card,
-        messages: ["the old module's parts check is wrong"],
-      }
-      WrongMatching(_) => Failure {
-        trouble: :no_card,
-        messages: ["the old module's matching is wrong"],
-      }
-      NoAnswer(_) => Failure { trouble: :no_card, messages: ["the old module gave no answer"] }
+      :different_parts(found) =>
+        Failure(:different_parts, refusals.different_parts(found, start, target))
+      :wrong_parts_check => Failure(:no_card, "the old module's parts check is wrong")
+      :wrong_matching => Failure(:no_card, "the old module's matching is wrong")
+      :no_answer => Failure(:no_card, "the old module gave no answer")
     }
   }
 }
@@ -81,7 +94,7 @@ fn print_card(start_text: Str, target_text: Str, effort: Effort) {
   claim before Sheet.of(from, to, planned) {
     from == side.parse(start_text)
       and to == side.parse(target_text)
-      and last Lesson.plan returned lesson
+      and last plan_or_refuse returned lesson
       and lesson == planned
   }
 
@@ -90,40 +103,30 @@ fn print_card(start_text: Str, target_text: Str, effort: Effort) {
   }
 
   claim io.write_stdout.calls.size <= 1
-  claim before io.write_stdout(_) { Lesson.plan returned _ }
+  claim before io.write_stdout(_) { plan_or_refuse returned _ }
   claim never uses Stdout except [io.write_stdout]
 
-  claim before Lesson.plan(_, _, max_work) { max_work == effort * work_per_effort }
+  claim before plan_or_refuse(_, _, given) { given == effort }
 
-  // Sides are said to differ just if the parts check found that they do, and by what it found.
-  claim before Lesson.plan(from, to, _) {
+  claim before plan_or_refuse(from, to, _) {
     from == side.parse(start_text) and to == side.parse(target_text)
   }
 
-  claim (fails Failure { trouble: :different_parts, .. }) == Lesson.plan failed DifferentParts(_)
-  claim if fails Failure { trouble: :different_parts, messages } {
-    any Lesson.plan(_, _, _) failed DifferentParts(parts) {
-      messages.size == 1
-        and messages[0]
-          == describe(parts) + formula_advice.explanation(
-            side.parse(start_text).terms,
-            side.parse(target_text).terms,
-          )
-    }
-  }
-
   // A card is only refused if a side can't be read, no lesson can be planned or the write fails.
-  claim fails == (side.parse failed _ or Lesson.plan failed _ or io.write_stdout failed _)
+  claim fails == (side.parse failed _ or plan_or_refuse failed _ or io.write_stdout failed _)
+  claim every plan_or_refuse(_, _, _) failed failure { fails Failure(same) and same == failure }
+  claim (fails Failure { trouble: :different_parts, .. })
+    == plan_or_refuse failed Failure { trouble: :different_parts, .. }
   claim before side.parse(text) { text == start_text or text == target_text }
 
   start = read_side("START", start_text)
   target = read_side("TARGET", target_text)
-  lesson = plan(start, target, effort)
+  lesson = plan_or_refuse(start, target, effort)
 
   // This waits for the parts check, since sides that are refused get no warnings.
   report(formula_advice.lesson_warnings(start.terms, target.terms))
   io.write_stdout(layout.text(Sheet.of(start, target, lesson))) catch e {
-    fail Failure { trouble: :no_card, messages: ["the card is incomplete: {e}"] }
+    fail Failure(:no_card, "the card is incomplete: {e}")
   }
 }
 
@@ -134,7 +137,7 @@ fn read_booklet(file: Path) -> Booklet {
     }
   }
 
-  text = io.read_text(file) catch e { fail Failure { trouble: :bad_input, messages: ["{e}"] } }
+  text = io.read_text(file) catch e { fail Failure(:bad_input, "{e}") }
   book = booklet.parse(text) catch e { fail Failure { trouble: :bad_input, messages: e.messages } }
   messages = refusals.of_booklet(book)
   if not messages.is_empty() { fail Failure { trouble: :lessons_refused, messages } }
@@ -171,13 +174,13 @@ fn print_booklet(book: Booklet, effort: Effort) {
     }
   }
 
-  claim before Lesson.plan(_, _, max_work) { max_work == effort * work_per_effort }
-  claim before Sheet.of(_, _, planned) { last Lesson.plan returned lesson and lesson == planned }
+  claim before plan_or_refuse(_, _, given) { given == effort }
+  claim before Sheet.of(_, _, planned) { last plan_or_refuse returned lesson and lesson == planned }
   claim before layout.booklet_page(_, _, shown) { last Sheet.of returned made and made == shown }
 
   // A card is planned from its own two sides and the effort, so no other lesson has a say in it.
   claim before Sheet.of(from, to, planned) {
-    any Lesson.plan(start, target, _) returned lesson {
+    any plan_or_refuse(start, target, _) returned lesson {
       start == from and target == to and lesson == planned
     }
   }
@@ -204,8 +207,8 @@ fn print_booklet(book: Booklet, effort: Effort) {
   claim if fails Failure { trouble, .. } { trouble == :no_card }
 
   // It only breaks off after a wrong or missing answer or a failed write, and then has no summary.
-  claim fails == (Lesson.plan failed _ or io.write_stdout failed _)
-  claim before summary.text(_, _) { not Lesson.plan failed _ and not io.write_stdout failed _ }
+  claim fails == (plan_or_refuse failed _ or io.write_stdout failed _)
+  claim before summary.text(_, _) { not plan_or_refuse failed _ and not io.write_stdout failed _ }
 
   report(book.warnings)
   smallest = book.smallest_box()
@@ -213,7 +216,7 @@ fn print_booklet(book: Booklet, effort: Effort) {
   for at, entry in book.entries {
     start = entry.start(book.holes)
     target = entry.target(book.holes)
-    lesson = plan(start, target, effort) catch e {
+    lesson = plan_or_refuse(start, target, effort) catch e {
       fail Failure { ..e, messages: e.messages.map(each => booklet.about_line(entry.line, each)) }
     }
 
@@ -234,14 +237,10 @@ fn print_booklet(book: Booklet, effort: Effort) {
 }
 
 fn print_page(text: Str) {
-  io.write_stdout(text) catch e {
-    fail Failure { trouble: :no_card, messages: ["the booklet is incomplete: {e}"] }
-  }
+  io.write_stdout(text) catch e { fail Failure(:no_card, "the booklet is incomplete: {e}") }
 }
 
-fn bad_usage(message: Str) -> Failure {
-  Failure { trouble: :bad_input, messages: ["{message} (see --help)"] }
-}
+fn bad_usage(message: Str) -> Failure { Failure(:bad_input, "{message} (see --help)") }
 
 fn run(options: Options) {
   // Two sides and no booklet get their card, and only fail as that does.
@@ -264,7 +263,8 @@ fn run(options: Options) {
   claim never uses Stdout except [io.write_stdout]
 
   // Nothing of a booklet is searched or printed until the whole file has been read and checked.
-  claim before Lesson.plan(_, _, _) { wants_card or read_booklet returned _ }
+  claim never uses Lesson.plan except [plan_or_refuse]
+  claim before plan_or_refuse(_, _, _) { wants_card or read_booklet returned _ }
   claim before io.write_stdout(_) { wants_card or read_booklet returned _ }
   claim before print_booklet(book, effort) {
     effort == options.effort and last read_booklet returned checked and checked == book

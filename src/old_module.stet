@@ -13,10 +13,11 @@ pub port OldModule {
   match_atoms(start: OldModel, target: OldModel) readonly within forever -> List<Size>
 }
 
-pub data DifferentParts { mismatches: List<Mismatch> }
-pub data WrongPartsCheck {}
-pub data WrongMatching {}
-pub data NoAnswer {}
+pub type Problem =
+  | different_parts(mismatches: List<Mismatch>)
+  | wrong_parts_check
+  | wrong_matching
+  | no_answer
 
 pub spec fn are_symbols(sent: [Text], model: Model) -> Bool {
   sent.size == model.balls.size and every at, ball in model.balls { sent[at] == ball.symbol }
@@ -55,19 +56,17 @@ pub fn checked_matching(start: Model, target: Model) -> Matching {
 
   // Only sides with the same balls get past the parts check, and only others are told they differ.
   claim if succeeds { parts.are_same(start, target) }
-  claim if fails DifferentParts(found) {
-    not parts.are_same(start, target) and parts.are_listed(found.mismatches, start, target)
-  }
+  claim if fails Problem.different_parts(found) { parts.differ_by(found, start, target) }
 
   // Python is only blamed for a call that broke off, or an answer that's wrong.
-  claim (fails NoAnswer(_)) == a_call_broke_off()
-  claim if fails WrongPartsCheck(_) {
+  claim (fails Problem.no_answer) == a_call_broke_off()
+  claim if fails Problem.wrong_parts_check {
     any OldModule.check_parts(_, _) returned :ok(mismatches) {
       mismatches != parts.differences(start, target)
     }
   }
 
-  claim if fails WrongMatching(_) {
+  claim if fails Problem.wrong_matching {
     parts.are_same(start, target)
       and any OldModule.match_atoms(_, _) returned :ok(atom_of) {
         every right: Matching { right.atom_of != atom_of or not right.fits(start, target) }
@@ -77,20 +76,21 @@ pub fn checked_matching(start: Model, target: Model) -> Matching {
   old_start = to_old(start)
   old_target = to_old(target)
   :ok(mismatches) = answer_to(() => OldModule.check_parts(old_start.elements, old_target.elements))
-    else fail NoAnswer {}
-  if mismatches != parts.differences(start, target) { fail WrongPartsCheck {} }
-  if not mismatches.is_empty() { fail DifferentParts { mismatches } }
+    else fail Problem.no_answer
+  if mismatches != parts.differences(start, target) { fail Problem.wrong_parts_check }
+  if not mismatches.is_empty() { fail Problem.different_parts(mismatches) }
 
-  :ok(answer) = answer_to(() => OldModule.match_atoms(old_start, old_target)) else fail NoAnswer {}
-  found = Matching.of(answer) else fail WrongMatching {}
-  if not found.fits(start, target) { fail WrongMatching {} }
+  :ok(answer) =
+    answer_to(() => OldModule.match_atoms(old_start, old_target)) else fail Problem.no_answer
+  found = Matching.of(answer) else fail Problem.wrong_matching
+  if not found.fits(start, target) { fail Problem.wrong_matching }
   found
 }
 
 // A call panics if Python's process is lost, and only a task of its own can contain that. Nothing
 // else belongs in `call`, or a bug of ours would be blamed on Python.
 fn answer_to<T: Copy + Owned>(call: concurrent fn() -> T) -> T {
-  tasks.isolated(call) catch tasks.StopReport(_) { fail NoAnswer {} }
+  tasks.isolated(call) catch tasks.StopReport(_) { fail Problem.no_answer }
 }
 
 fn to_old(model: Model) -> OldModel {

@@ -26,16 +26,16 @@ test "Python's matching follows the old rule, for the models that were asked for
 }
 
 test "Python reports the parts that differ" {
-  expect atoms_for("hydrogen + oxygen", "water") fails DifferentParts {
-    mismatches: [Mismatch { element: "O", in_start: 2, in_target: 1 }],
-  }
+  expect atoms_for("hydrogen + oxygen", "water") fails :different_parts([
+    Mismatch { element: "O", in_start: 2, in_target: 1 },
+  ])
 }
 
 test "a matching that repeats, drops, invents or changes an atom is refused" {
   OldModule.match_atoms.answer_next(
     :ok(each([0, 1, 1], [0, 1], [0, 1, 2, 3], [0, 1, 3], [1, 0, 2]))
   )
-  expect atoms_for("water", "water") fails WrongMatching {}
+  expect atoms_for("water", "water") fails :wrong_matching
 }
 
 test "a reply that can't be read is no answer" {
@@ -45,12 +45,12 @@ test "a reply that can't be read is no answer" {
     OldModule.match_atoms.answer_next(:malformed)
   }
 
-  expect atoms_for("water", "water") fails NoAnswer {}
+  expect atoms_for("water", "water") fails :no_answer
 }
 
 test "different parts are refused even if the parts check passes them" {
   OldModule.check_parts.answer_next(:ok([]))
-  expect atoms_for("hydrogen", "oxygen") fails WrongPartsCheck {}
+  expect atoms_for("hydrogen", "oxygen") fails :wrong_parts_check
   expect OldModule.match_atoms never called
 }
 
@@ -67,7 +67,7 @@ test "a parts check that drops, invents, repeats or miscounts a difference is re
       )
     )
   )
-  expect atoms_for("methane", "OC=O") fails WrongPartsCheck {}
+  expect atoms_for("methane", "OC=O") fails :wrong_parts_check
 }
 
 test "Python's parts check is right for any balls" (start: List<Element>, target: List<Element>) {
@@ -76,6 +76,6 @@ test "Python's parts check is right for any balls" (start: List<Element>, target
   if start.sorted_by(ball => Int(ball)) == target.sorted_by(ball => Int(ball)) {
     expect checked_matching(from, to) succeeds
   } else {
-    expect checked_matching(from, to) fails DifferentParts { .. }
+    expect checked_matching(from, to) fails :different_parts(_)
   }
 }

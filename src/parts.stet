@@ -28,10 +28,14 @@ spec fn is_named(element: Element, mismatches: [Mismatch]) -> Bool {
 }
 
 // Whether `mismatches` has each element that differs, and nothing else.
-pub spec fn are_listed(mismatches: [Mismatch], start: Model, target: Model) -> Bool {
+spec fn are_listed(mismatches: [Mismatch], start: Model, target: Model) -> Bool {
   mismatches.all(mismatch => is_true(mismatch, start, target)) and every element: Element {
     if differs(element, start, target) { is_named(element, mismatches) }
   }
+}
+
+pub spec fn differ_by(mismatches: [Mismatch], start: Model, target: Model) -> Bool {
+  not are_same(start, target) and are_listed(mismatches, start, target)
 }
 
 // They're in the order of their symbols, as the old module gives them.

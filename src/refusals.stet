@@ -2,7 +2,6 @@
 import ./booklet { Booklet }
 import ./formula_advice
 import ./kit { Model }
-import ./old_module { DifferentParts }
 import ./parts { Mismatch }
 import ./side { Side }
 import ./stock { Stock }
@@ -16,14 +15,18 @@ spec fn states(part: Mismatch) -> [u8] {
     + " in the target"
 }
 
-pub fn describe(found: DifferentParts) -> Text {
-  claim result.ends_with(found.mismatches.map(part => states(part)).join(", and "))
+pub fn describe(mismatches: [Mismatch]) -> Text {
+  claim result.ends_with(mismatches.map(part => states(part)).join(", and "))
 
-  counts = found.mismatches.map(part => {
+  counts = mismatches.map(part => {
     "{part.element} is {part.in_start} in the start and {part.in_target} in the target"
   })
 
   "the two sides need the same balls, but {counts.join(", and ")}"
+}
+
+pub fn different_parts(mismatches: [Mismatch], start: Side, target: Side) -> Text {
+  describe(mismatches) + formula_advice.explanation(start.terms, target.terms)
 }
 
 pub spec fn is_allowed(start: Model, target: Model, box: Stock?) -> Bool {
@@ -50,10 +53,7 @@ fn of_lesson(start: Side, target: Side, box: Stock?) -> Text? {
   claim (result is none) == is_allowed(start.model, target.model, box)
 
   mismatches = parts.differences(start.model, target.model)
-  if not mismatches.is_empty() {
-    return describe(DifferentParts { mismatches })
-      + formula_advice.explanation(start.terms, target.terms)
-  }
+  if not mismatches.is_empty() { return different_parts(mismatches, start, target) }
 
   shortages = stock.shortages(stock.needed(start.model, target.model), try box)
   if shortages.is_empty() { none } else { shortages.join(", and ") }
