@@ -4,39 +4,34 @@ import ./failure { Failure, report }
 import ./formula_advice
 import ./layout
 import ./options { Effort }
-import ./planning { plan_or_refuse }
+import ./planning { is_latest_plan, plan_or_refuse }
 import ./sheet { Sheet }
 import ./side { Side }
 
 pub fn print_card(start_text: Str, target_text: Str, effort: Effort) {
-  // What's printed is the card for the two sides that were asked for.
-  claim before Sheet.of(from, to, planned) {
-    from == side.parse(start_text)
-      and to == side.parse(target_text)
-      and last plan_or_refuse returned lesson
-      and lesson == planned
+  // What's printed is the card for the two sides and the effort that were asked for.
+  claim before plan_or_refuse(from, to, given) {
+    from == side.parse(start_text) and to == side.parse(target_text) and given == effort
   }
 
+  claim before Sheet.of(from, to, planned) { is_latest_plan(from, to, planned) }
   claim if succeeds {
     last Sheet.of returned made and io.printed() == layout.text(made).bytes
   }
 
+  // Nothing else is printed.
   claim io.write_stdout.calls.size <= 1
   claim before io.write_stdout(_) { plan_or_refuse returned _ }
   claim never uses Stdout except [io.write_stdout]
 
-  claim before plan_or_refuse(_, _, given) { given == effort }
-
-  claim before plan_or_refuse(from, to, _) {
-    from == side.parse(start_text) and to == side.parse(target_text)
-  }
-
   // A card is only refused if a side can't be read, no lesson can be planned or the write fails.
   claim fails == (side.parse failed _ or plan_or_refuse failed _ or io.write_stdout failed _)
+  claim before side.parse(text) { text == start_text or text == target_text }
+
+  // A refusal reaches the user as it was worded, and nothing else says that the sides differ.
   claim every plan_or_refuse(_, _, _) failed failure { fails Failure(same) and same == failure }
   claim (fails Failure { trouble: :different_parts, .. })
     == plan_or_refuse failed Failure { trouble: :different_parts, .. }
-  claim before side.parse(text) { text == start_text or text == target_text }
 
   start = read_side("START", start_text)
   target = read_side("TARGET", target_text)

@@ -38,3 +38,11 @@ pub fn plan_or_refuse(start: Side, target: Side, effort: Effort) -> Lesson {
     }
   }
 }
+
+// Whether `planned` is the lesson that was planned last, and it was for these two sides.
+pub spec fn is_latest_plan(start: Side, target: Side, planned: Lesson) -> Bool {
+  last plan_or_refuse(from, to, _) returned found
+    and from == start
+    and to == target
+    and found == planned
+}

@@ -1,6 +1,7 @@
 // Counts balls and sticks: those that a box has, and those that a lesson needs.
 import ./card { Card, in_use_after }
 import ./kit { Element, Model }
+import ./side { Side }
 import ./steps { Step, moves_of }
 import ./tally { Tally }
 
@@ -26,6 +27,15 @@ pub spec fn Stock.lasts(self, card: Card, steps: [Step]) -> Bool {
     and every done in 0..=steps.size {
       in_use_after(card.start.sticks, moves_of(steps[..done])) <= @sticks
     }
+}
+
+pub proof fn a_box_lasts_just_if_it_fits(card: Card, target: Side) {
+  require card.target == target.model
+  claim every box: Stock {
+    box.lasts(card, steps.in_order(card, target)) == box.fits(card.start, card.target)
+  } by {
+    a_box_only_lasts_if_it_fits(box, card, steps.in_order(card, target))
+  }
 }
 
 // So no order of the steps would do with a smaller box.
