@@ -64,6 +64,13 @@ pub fn print_booklet(book: Booklet, effort: Effort) {
   for at, entry in book.entries {
     invariant not a_plan_or_write_failed()
 
+    // My box and the smallest box both fit this lesson.
+    prove every box: Stock {
+      if book.box == box or box.covers(smallest) {
+        box.fits(entry.start(book.holes).model, entry.target(book.holes).model)
+      }
+    }
+
     outcomes.push(print_lesson(at + 1, entry, book.holes, effort))
   }
 
@@ -93,6 +100,7 @@ fn print_lesson(number: Int, entry: Entry, holes: Holes, effort: Effort) -> Outc
     fail Failure { ..e, messages: e.messages.map(each => booklet.about_line(entry.line, each)) }
   }
 
+  // Any box that fits the lesson lasts through its card.
   proof stock.a_box_lasts_just_if_it_fits(lesson.card, target)
   print_page(layout.booklet_page(number, entry.title, Sheet.of(start, target, lesson)))
   Outcome.of(lesson)

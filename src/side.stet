@@ -77,8 +77,6 @@ pub fn Side.of(terms: [Term], holes: Holes) -> Side {
           == ball_count_of(terms[..at], element) + made * term.model.balls.count_of(element)
       }
 
-      invariant every stick: Stick { sticks_in(molecules, stick) == sticks.count_of(stick) }
-
       first = balls.size
       own = term.model.sticks.map(stick => Stick.between(first + stick.low, first + stick.high))
       balls.extend(term.model.balls)

@@ -9,11 +9,7 @@ pub fn Tally.of(balls: [Element]) -> Tally {
   claim every element: Element { result.count(element) == balls.count_of(element) }
 
   var tally = Tally()
-  for at, ball in balls {
-    invariant every element: Element { tally.count(element) == balls[..at].count_of(element) }
-
-    tally.counts[Int(ball)] += 1
-  }
+  for ball in balls { tally.counts[Int(ball)] += 1 }
 
   tally
 }

@@ -34,8 +34,12 @@ proof fn an_early_pull_is_needed(late: [Step], pulls: [Step], adds: [Step], loos
   spec due = adds.find_where(step => step.molecule > molecule) else adds.size
   spec used = min(due - loose, pulls.size)
   prove sticks_taken_by(adds, molecule) >= due
+
+  // Each pull after those is under a later molecule.
   prove every k in used..pulls.size { pulls[k].molecule > molecule }
   prove pulls == pulls[..used] + pulls[used..]
+
+  // So the pulls up to this molecule free `used` sticks at most.
   prove sticks_taken_by(pulls, molecule) >= -used
 }
 
