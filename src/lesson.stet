@@ -11,8 +11,7 @@ import ./spares { Rest }
 pub type Lesson {
   pub readonly card: Card,
   pub readonly old_card: Card,
-  // whether the card says so, or else that the search stopped early
-  pub readonly is_shortest: Bool,
+  pub readonly is_shortest: Bool,  // if not, the card says that the search stopped early
 }
   // The card is for the same rebuild as the old one, and never takes more moves.
   claim @card.start == @old_card.start and @card.target == @old_card.target
