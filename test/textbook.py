@@ -1,4 +1,4 @@
-"""What each molecule in follow_cards.py really looks like, written without the program's help.
+"""What each molecule in the scripts really looks like, written without the program's help.
 
 A structure is a condensed formula, with every hydrogen stated. Two atoms with the same mark, * or
 ^, are joined to close a ring. A molecule is a dict from each ball to a Counter of its neighbors,
